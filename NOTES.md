@@ -1,0 +1,16 @@
+# Notes
+
+## Open questions
+The spec leaves these open. Each has the answer that the program gives today.
+- **What does a note out of turn do?** It startles the turtle, and the game is lost. If it cost nothing, there would be no reason to delay a note.
+- **What if two echoes meet the mouth on one beat?** Both are swallowed, the earlier note of the tune first. They go down in single file, so the second comes out a beat after the first.
+- **What does the solver do with a game that can't be won any more?** It says so, and says how many of the moves can be kept. "Every cave can be solved" is taken to mean from its start.
+
+## Rules that always hold
+1. No note is ever lost or copied.
+2. Notes leave the eel in the order they entered.
+3. The turtle only falls asleep if it hears the whole tune, in order.
+4. Every cave can be solved.
+5. The solver's ending wins by the same rules that I play by, and no ending is shorter.
+6. The slate shows the game as it was played: a panel for each beat, with the solver's in yellow.
+7. The same seed always gives me the same cave.
