@@ -1,0 +1,63 @@
+// The flooded cave: a grid of water and rock, with a turtle on one square.
+
+pub const width = 7
+pub const height = 5
+
+// These are bytes because the solver keeps millions of positions.
+pub type Column = u8 where it < width
+pub type Row = u8 where it < height
+
+// The top left square is (0, 0).
+pub data Square { x: Column, y: Row }
+
+pub table Direction | dx: Int | dy: Int {
+  up                | 0       | -1
+  down              | 0       | 1
+  left              | -1      | 0
+  right             | 1       | 0
+}
+
+pub table Direction.reversed(self) -> Direction {
+  :up    => :down
+  :down  => :up
+  :left  => :right
+  :right => :left
+}
+
+// Returns none outside the grid.
+pub fn square_at(x: Int, y: Int) -> Square? {
+  if 0 <= x < width and 0 <= y < height { Square { x: u8(x), y: u8(y) } } else { none }
+}
+
+pub fn Square.toward(self, direction: Direction) -> Square? {
+  claim if result is some(next) { @distance_to(next) == 1 }
+
+  square_at(Int(@x) + direction.dx, Int(@y) + direction.dy)
+}
+
+// Counts the steps between two squares, as if there were no rock.
+pub fn Square.distance_to(self, other: Square) -> Int {
+  (Int(@x) - Int(other.x)).abs() + (Int(@y) - Int(other.y)).abs()
+}
+
+pub fn Square.direction_to(self, neighbor: Square) -> Direction {
+  require @distance_to(neighbor) == 1
+  claim @toward(result) == neighbor
+
+  if neighbor.y < @y { return :up }
+  if neighbor.y > @y { return :down }
+  if neighbor.x < @x { :left } else { :right }
+}
+
+// The turtle's square isn't open water, whatever `flooded` says, and all outside the grid is rock.
+pub data Cave { flooded: [[Bool; width]; height], turtle: Square }
+
+pub fn Cave.is_water(self, square: Square) -> Bool {
+  @flooded[square.y][square.x] and square != @turtle
+}
+
+// Returns the next square in this direction, if it's open water.
+pub fn Cave.water_toward(self, square: Square, direction: Direction) -> Square? {
+  next = try square.toward(direction)
+  if @is_water(next) { next } else { none }
+}
