@@ -1,6 +1,7 @@
 // Helpers that let a test draw its cave as text.
-import ./cave { Cave, Square }
+import ./cave { Cave, Direction, Square }
 import ./eel { Eel }
+import ./rules { Game, Move }
 
 pub fn at(x: Int, y: Int) -> Square { cave.square_at(x, y) else panic("off the grid") }
 
@@ -26,4 +27,23 @@ pub fn cave_in(sketch: Str) -> Cave {
 pub fn eel_in(sketch: Str) -> Eel {
   body = [find(sketch, 'a'), find(sketch, 'b'), find(sketch, 'c'), find(sketch, 'd')]
   eel.lying_on(body) else panic("the eel is in pieces")
+}
+
+// Echoes 1, 2 and 3 start out in these directions.
+pub fn game_in(sketch: Str, directions: [Direction; 3]) -> Game {
+  [one, two, three] = directions
+  echoes = [(find(sketch, '1'), one), (find(sketch, '2'), two), (find(sketch, '3'), three)]
+  Game.new(eel_in(sketch), echoes)
+}
+
+pub fn moves_in(letters: Str) -> List<Move> {
+  letters.char_list().map(letter => {
+    Move.all.first_where(move => move.letter == letter) else panic("not a move")
+  })
+}
+
+pub fn played(cave: Cave, start: Game, moves: [Move]) -> Game {
+  var game = start
+  for move in moves { game = game.play(cave, move) }
+  game
 }

@@ -1,0 +1,111 @@
+// The rules of the game. The command, the solver and the maker of caves all play by `Game.play`.
+import arrays
+import ./cave { Cave, Direction, Square }
+import ./eel { Eel }
+
+pub const tune_size = 3
+
+// A swallowed note creeps at half speed, so it spends two beats in each square of the eel.
+pub const passage_beats = 2 * eel.length
+
+// A note's position in the tune.
+pub type Note = Int where 0 <= it < tune_size
+
+pub table Move | letter: Char | direction: Direction? {
+  up           | 'u'          | :up
+  down         | 'd'          | :down
+  left         | 'l'          | :left
+  right        | 'r'          | :right
+  still        | '.'          | none
+}
+
+// The number of beats until a swallowed note is hummed out.
+pub type Wait = u8 where 1 <= it < passage_beats + tune_size
+
+pub type Place =
+  | echo(Square, Direction)  // loose in the cave
+  | bead(Wait)               // inside the eel
+  | heard                    // it reached the turtle in its turn
+  | jarring                  // it reached the turtle out of turn
+
+pub type Notes = [Place; tune_size]
+pub type Mood = wakeful | asleep | startled
+pub data GameOver {}
+
+// Each note of the tune has one place, so there's no way to write down a lost or a copied note.
+pub type Game { pub readonly eel: Eel, pub readonly notes: Notes }
+  claim is_single_file(@notes)
+
+pub fn Game.new(eel: Eel, echoes: [(Square, Direction); tune_size]) -> Game {
+  Game { eel, notes: arrays.map(echoes, ((square, direction)) => Place.echo(square, direction)) }
+}
+
+pub fn Game.mood(self) -> Mood {
+  if @notes.has(:jarring) { return :startled }
+  if @notes.all(place => place is :heard) { :asleep } else { :wakeful }
+}
+
+// Plays one beat. The eel moves, then the notes do, and then the eel swallows what's at its mouth.
+pub fn Game.play(self, cave: Cave, move: Move) -> Game {
+  if @mood() != :wakeful { fail GameOver {} }
+  moved = if move.direction is some(direction) { @eel.glide(cave, direction) } else { @eel }
+
+  var notes = @notes
+  for note in 0..tune_size {
+    notes[note] = drift(cave, moved, @notes[note], @is_due(note))
+  }
+
+  for note in 0..tune_size {
+    if notes[note] is :echo(square, _) and square == moved.mouth() {
+      notes[note] = :bead(next_wait(notes))
+    }
+  }
+
+  Game { eel: moved, notes }
+}
+
+// Returns none if the move isn't allowed.
+pub fn Game.after(self, cave: Cave, move: Move) -> Game? {
+  @play(cave, move) catch _ { none }
+}
+
+// Whether the turtle has heard all of the tune before this note.
+fn Game.is_due(self, note: Note) -> Bool { @notes[..note].all(place => place is :heard) }
+
+fn drift(cave: Cave, eel: Eel, place: Place, is_due: Bool) -> Place {
+  match place {
+    :echo(square, _) if square == eel.mouth() => place  // The eel has glided onto it.
+    :echo(square, direction) => fly(cave, square, direction, is_due)
+    :bead(1) => fly(cave, eel.tail(), eel.tail_direction(), is_due)
+    :bead(wait) => :bead(wait - 1)
+    :heard | :jarring => place
+  }
+}
+
+// A bounce takes a whole beat: half a square to the wall, and half a square back.
+fn fly(cave: Cave, square: Square, direction: Direction, is_due: Bool) -> Place {
+  if cave.water_toward(square, direction) is some(next) { return :echo(next, direction) }
+  if square.toward(direction) != cave.turtle { return :echo(square, direction.reversed()) }
+  if is_due { :heard } else { :jarring }
+}
+
+// Returns 0 for a note that isn't inside the eel.
+pub fn Place.wait(self) -> Int {
+  if self is :bead(wait) { wait } else { 0 }
+}
+
+// A note that's swallowed on the same beat as another goes down one beat behind it.
+fn next_wait(notes: Notes) -> Wait {
+  var wait = passage_beats
+  for place in notes { wait = max(wait, place.wait() + 1) }
+  u8(wait)
+}
+
+// No two beads are due out on the same beat, and a bead is only held up by those ahead of it.
+fn is_single_file(notes: Notes) -> Bool {
+  [a, b, c] = arrays.map(notes, place => place.wait())
+  beads = notes.count(place => place is :bead(_))
+  (a == 0 or (a != b and a != c))
+    and (b == 0 or b != c)
+    and max(a, max(b, c)) < passage_beats + beads
+}
