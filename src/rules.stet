@@ -41,23 +41,46 @@ pub fn Game.new(eel: Eel, echoes: [(Square, Direction); tune_size]) -> Game {
 }
 
 pub fn Game.mood(self) -> Mood {
+  claim (result == :asleep) == every place in @notes { place is :heard }
+
   if @notes.has(:jarring) { return :startled }
   if @notes.all(place => place is :heard) { :asleep } else { :wakeful }
 }
 
 // Plays one beat. The eel moves, then the notes do, and then the eel swallows what's at its mouth.
 pub fn Game.play(self, cave: Cave, move: Move) -> Game {
+  claim never panics
+  claim if @mood() != :wakeful { fails GameOver }
+  claim if @mood() == :wakeful and move == :still { succeeds and result.eel == @eel }
+
+  // No note is lost: each goes on from where it was.
+  claim if succeeds {
+    every note in 0..tune_size { goes_on(cave, result.eel, @notes[note], result.notes[note]) }
+  }
+
+  // Notes leave the eel in the order they entered.
+  claim if succeeds {
+    every first in 0..tune_size {
+      every second in 0..tune_size { keeps_order(@notes, result.notes, first, second) }
+    }
+  }
+
+  // A note only counts as heard if all the notes before it were heard on earlier beats.
+  claim if succeeds {
+    every note in 0..tune_size {
+      if result.notes[note] is :heard and @notes[note] is not :heard {
+        every earlier in 0..note { @notes[earlier] is :heard }
+      }
+    }
+  }
+
   if @mood() != :wakeful { fail GameOver {} }
   moved = if move.direction is some(direction) { @eel.glide(cave, direction) } else { @eel }
 
-  var notes = @notes
-  for note in 0..tune_size {
-    notes[note] = drift(cave, moved, @notes[note], @is_due(note))
-  }
-
+  var notes: Notes = arrays.filled_by(note => drift(cave, moved, @notes[note], @is_due(note)))
   for note in 0..tune_size {
     if notes[note] is :echo(square, _) and square == moved.mouth() {
-      notes[note] = :bead(next_wait(notes))
+      notes[note] = :bead(u8(next_wait(notes)))
     }
   }
 
@@ -95,17 +118,48 @@ pub fn Place.wait(self) -> Int {
 }
 
 // A note that's swallowed on the same beat as another goes down one beat behind it.
-fn next_wait(notes: Notes) -> Wait {
-  var wait = passage_beats
-  for place in notes { wait = max(wait, place.wait() + 1) }
-  u8(wait)
+fn next_wait(notes: Notes) -> Int { max(passage_beats, longest_wait(notes) + 1) }
+
+fn longest_wait(notes: Notes) -> Int {
+  [a, b, c] = notes
+  max(a.wait(), max(b.wait(), c.wait()))
 }
 
 // No two beads are due out on the same beat, and a bead is only held up by those ahead of it.
 fn is_single_file(notes: Notes) -> Bool {
   [a, b, c] = arrays.map(notes, place => place.wait())
-  beads = notes.count(place => place is :bead(_))
+  beads = a.sign() + b.sign() + c.sign()
   (a == 0 or (a != b and a != c))
     and (b == 0 or b != c)
-    and max(a, max(b, c)) < passage_beats + beads
+    and longest_wait(notes) < passage_beats + beads
+}
+
+// What one beat may do to a note, given where the eel lies at the end of that beat.
+spec fn goes_on(cave: Cave, eel: Eel, before: Place, after: Place) -> Bool {
+  match before {
+    :echo(square, _) => match after {
+      :echo(next, _) =>
+        square != eel.mouth() and next != eel.mouth() and square.distance_to(next) <= 1
+      :bead(wait) => square.distance_to(eel.mouth()) <= 1 and wait >= 2 * eel.body.size
+      :heard | :jarring => square.distance_to(cave.turtle) == 1
+    }
+    :bead(wait) => match after {
+      :bead(less) => less == wait - 1
+      :echo(next, _) => wait == 1 and eel.tail().distance_to(next) <= 1
+      :heard | :jarring => wait == 1 and eel.tail().distance_to(cave.turtle) == 1
+    }
+    :heard | :jarring => after == before
+  }
+}
+
+// Whether `first` is inside the eel, and `second` is behind it or has yet to be swallowed.
+spec fn is_ahead(first: Place, second: Place) -> Bool {
+  first is :bead(sooner) and (if second is :bead(later) { sooner < later } else { true })
+}
+
+// A note that's ahead of another stays so until it leaves, and the other doesn't leave meanwhile.
+spec fn keeps_order(before: Notes, after: Notes, first: Note, second: Note) -> Bool {
+  if not is_ahead(before[first], before[second]) { return true }
+  second_leaves = before[second] is :bead(_) and after[second] is not :bead(_)
+  not second_leaves and (after[first] is not :bead(_) or is_ahead(after[first], after[second]))
 }
