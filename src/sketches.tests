@@ -1,4 +1,5 @@
 // Helpers that let a test draw its cave as text.
+import random
 import ./cave { Cave, Direction, Square }
 import ./eel { Eel }
 import ./rules { Game, Move }
@@ -46,4 +47,25 @@ pub fn played(cave: Cave, start: Game, moves: [Move]) -> Game {
   var game = start
   for move in moves { game = game.play(cave, move) }
   game
+}
+
+// The cave may have any shape, and the game may be impossible. Echoes may share a square.
+pub fn random_game(edit rng: random.Rng) -> (Cave, Game) {
+  sketch = "T......\n.ab....\n..cd...\n.......\n......."
+  var room = cave_in(sketch), water = List<Square>()
+  swimmer = eel_in(sketch)
+  room.turtle = at([0, 4, 5, 6][rng.below(4)], rng.below(cave.height))
+  for y in 0..cave.height {
+    for x in 0..cave.width {
+      if rng.below(4) == 0 and not swimmer.body.has(at(x, y)) { room.flooded[y][x] = false }
+      if room.is_water(at(x, y)) { water.push(at(x, y)) }
+    }
+  }
+
+  var echoes = [(at(0, 0), Direction.up); 3]
+  for edit echo in echoes {
+    echo = (water[rng.below(water.size)], Direction.all[rng.below(4)])
+  }
+
+  (room, Game.new(swimmer, echoes))
 }
