@@ -61,3 +61,8 @@ pub fn Cave.water_toward(self, square: Square, direction: Direction) -> Square? 
   next = try square.toward(direction)
   if @is_water(next) { next } else { none }
 }
+
+// Whether an echo here bounces along the turtle's own row or column. Rock may still be in the way.
+pub fn Cave.is_in_line(self, square: Square, direction: Direction) -> Bool {
+  if direction is :left | :right { square.y == @turtle.y } else { square.x == @turtle.x }
+}
