@@ -66,3 +66,15 @@ pub fn Cave.water_toward(self, square: Square, direction: Direction) -> Square? 
 pub fn Cave.is_in_line(self, square: Square, direction: Direction) -> Bool {
   if direction is :left | :right { square.y == @turtle.y } else { square.x == @turtle.x }
 }
+
+pub fn Cave.water_squares(self) -> List<Square> {
+  var squares = List<Square>()
+  for y in 0..height {
+    for x in 0..width {
+      square = Square { x: u8(x), y: u8(y) }
+      if @is_water(square) { squares.push(square) }
+    }
+  }
+
+  squares
+}

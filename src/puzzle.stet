@@ -1,0 +1,105 @@
+// Makes a cave from a seed, by drawing caves at random until the solver finishes one.
+//
+// Players share caves by their seeds, so any change to what's drawn here changes their caves.
+import random { Rng }
+import ./cave { Cave, Direction, Square }
+import ./eel { Eel }
+import ./rules { Game, Move }
+import ./solver
+
+// A cave's shortest solution is long enough to need a plan, and short enough to take in at a
+// glance.
+const fewest_beats = 14
+const most_beats = 19
+
+// The turtle can hear along at least this many squares, so the eel has room to aim.
+const shortest_lane = 4
+
+pub type Puzzle {
+  pub readonly cave: Cave,
+  pub readonly start: Game,
+  pub readonly solution: List<Move>,
+}
+
+pub fn from_seed(seed: Int) -> Puzzle {
+  var rng = random.new(seed)
+  loop {
+    (room, lane) = draw_cave(edit rng) else continue
+    start = draw_game(edit rng, room, lane) else continue
+    if solver.search(room, start, most_beats) is :found(solution)
+        and solution.size >= fewest_beats {
+      return Puzzle { cave: room, start, solution }
+    }
+  }
+}
+
+// Returns a cave with the turtle in a nook of one side wall, and the squares that lead to that
+// nook.
+fn draw_cave(edit rng: Rng) -> (Cave, List<Square>)? {
+  is_on_left = rng.below(2) == 0
+  turtle = Square { x: if is_on_left { 0 } else { cave.width - 1 }, y: u8(rng.below(cave.height)) }
+  var room = Cave { flooded: [[false; cave.width]; cave.height], turtle }
+  for edit row in room.flooded {
+    for x in 0..cave.width { row[x] = x != turtle.x and rng.below(5) > 0 }
+  }
+
+  var lane = List<Square>(), end = turtle
+  while room.water_toward(end, if is_on_left { :right } else { :left }) is some(next) {
+    lane.push(next)
+    end = next
+  }
+
+  if lane.size >= shortest_lane and is_roomy(room) { (room, lane) } else { none }
+}
+
+// The eel can't back up, so the water has to be in one piece, with no dead ends. Some rock has to
+// jut into it, or all caves would look alike.
+fn is_roomy(room: Cave) -> Bool {
+  water = room.water_squares()
+  if not (22 <= water.size <= 26) { return false }
+
+  var reached: List<Square> = [water[0]], done = 0
+  while done < reached.size {
+    exits = Direction.all.filter_map(direction => room.water_toward(reached[done], direction))
+    if exits.size < 2 { return false }
+    for next in exits { reached.push_unique(next) }
+    done += 1
+  }
+
+  reached.size == water.size
+}
+
+// A later note starts in the turtle's lane and the first note doesn't, so lying still never wins.
+fn draw_game(edit rng: Rng, room: Cave, lane: [Square]) -> Game? {
+  swimmer = try draw_eel(edit rng, room)
+  first = try draw_stray(edit rng, room)
+  stray = try draw_stray(edit rng, room)
+  early = (pick(edit rng, lane), pick(edit rng, [Direction.left, :right]))
+
+  // Nothing starts on top of anything else, so that the first panel is easy to read.
+  if Set.of(swimmer.body[..] + [first.0, stray.0, early.0]).size < eel.length + 3 { return none }
+  Game.new(swimmer, if rng.below(2) == 0 { [first, early, stray] } else { [first, stray, early] })
+}
+
+fn draw_eel(edit rng: Rng, room: Cave) -> Eel? {
+  var body = [pick(edit rng, room.water_squares()); eel.length]
+  for at in 1..eel.length {
+    body[at] = try room.water_toward(body[at - 1], pick(edit rng, Direction.all))
+  }
+
+  eel.lying_on(body)
+}
+
+// Draws an echo that has room to fly, and won't reach the turtle by itself.
+fn draw_stray(edit rng: Rng, room: Cave) -> (Square, Direction)? {
+  square = pick(edit rng, room.water_squares())
+  direction = pick(edit rng, Direction.all)
+  if room.is_in_line(square, direction) or room.water_toward(square, direction) is none {
+    return none
+  }
+
+  (square, direction)
+}
+
+// This uses `below`, whose numbers are the same in every release of the library.
+fn pick<T: Copy>(edit rng: Rng, items: [T]) -> T { items[rng.below(items.size)] }
