@@ -20,6 +20,8 @@ pub type Puzzle {
   pub readonly start: Game,
   pub readonly solution: List<Move>,
 }
+  // Every cave can be solved.
+  claim solver.is_shortest_ending(@cave, @start, @solution)
 
 pub fn from_seed(seed: Int) -> Puzzle {
   var rng = random.new(seed)

@@ -52,6 +52,7 @@ pub fn Game.play(self, cave: Cave, move: Move) -> Game {
   claim never panics
   claim if @mood() != :wakeful { fails GameOver }
   claim if @mood() == :wakeful and move == :still { succeeds and result.eel == @eel }
+  claim if succeeds { @eel.mouth().distance_to(result.eel.mouth()) <= 1 }
 
   // No note is lost: each goes on from where it was.
   claim if succeeds {
@@ -90,6 +91,14 @@ pub fn Game.play(self, cave: Cave, move: Move) -> Game {
 // Returns none if the move isn't allowed.
 pub fn Game.after(self, cave: Cave, move: Move) -> Game? {
   @play(cave, move) catch _ { none }
+}
+
+// Whether all of these moves are allowed, and the last of them leaves the turtle asleep.
+pub spec fn Game.is_won_by(self, cave: Cave, moves: [Move]) -> Bool {
+  decreases moves.size
+
+  if moves.size == 0 { return @mood() == :asleep }
+  @after(cave, moves[0]) is some(next) and next.is_won_by(cave, moves[1..])
 }
 
 // Whether the turtle has heard all of the tune before this note.
@@ -135,20 +144,27 @@ fn is_single_file(notes: Notes) -> Bool {
 }
 
 // What one beat may do to a note, given where the eel lies at the end of that beat.
-spec fn goes_on(cave: Cave, eel: Eel, before: Place, after: Place) -> Bool {
+pub spec fn goes_on(cave: Cave, eel: Eel, before: Place, after: Place) -> Bool {
   match before {
-    :echo(square, _) => match after {
-      :echo(next, _) =>
-        square != eel.mouth() and next != eel.mouth() and square.distance_to(next) <= 1
-      :bead(wait) => square.distance_to(eel.mouth()) <= 1 and wait >= 2 * eel.body.size
-      :heard | :jarring => square.distance_to(cave.turtle) == 1
+    :echo(square, direction) => if square == eel.mouth()
+        or (square.toward(direction) == eel.mouth() and cave.is_water(eel.mouth())) {
+      after is :bead(wait) and wait >= 2 * eel.body.size
+    } else {
+      flies(cave, square, direction, after)
     }
-    :bead(wait) => match after {
-      :bead(less) => less == wait - 1
-      :echo(next, _) => wait == 1 and eel.tail().distance_to(next) <= 1
-      :heard | :jarring => wait == 1 and eel.tail().distance_to(cave.turtle) == 1
-    }
+    :bead(1) => flies(cave, eel.tail(), eel.tail_direction(), after)
+    :bead(wait) => after is :bead(less) and less == wait - 1
     :heard | :jarring => after == before
+  }
+}
+
+pub spec fn flies(cave: Cave, from: Square, direction: Direction, after: Place) -> Bool {
+  match after {
+    :echo(square, heading) if heading == direction =>
+      from.toward(direction) == square and cave.is_water(square)
+    :echo(square, heading) => square == from and heading == direction.reversed()
+    :heard | :jarring => from.toward(direction) == cave.turtle
+    :bead(_) => false
   }
 }
 

@@ -2,7 +2,9 @@
 //
 // The search is breadth first, within a budget of beats. It drops each position that plainly can't
 // be finished in the beats that are left, which leaves about one in a few hundred.
-import ./cave { Cave, Direction, Square }
+part proofs/solver
+
+import ./cave { Cave }
 import ./eel { Eel }
 import ./rules { Game, Move, Place }
 
@@ -14,10 +16,22 @@ pub type Outcome =
 // A position, and the move that first reached it from the visit at index `parent`.
 data Visit { game: Game, move: Move, parent: Size, depth: Size }
 
+// Whether these moves win the game, and no fewer do.
+pub spec fn is_shortest_ending(cave: Cave, game: Game, moves: [Move]) -> Bool {
+  game.is_won_by(cave, moves) and every other: List<Move> {
+    if game.is_won_by(cave, other) { moves.size <= other.size }
+  }
+}
+
 // Returns none if the game can't be won any more.
 pub fn shortest_ending(cave: Cave, game: Game) -> List<Move>? {
+  claim if result is some(moves) { is_shortest_ending(cave, game, moves) }
+  claim if result is none {
+    every moves: List<Move> { not game.is_won_by(cave, moves) }
+  }
+
   // Each extra beat nearly doubles the work, so the searches that fall short cost little.
-  var budget = 0
+  var budget: Size = 0
   loop {
     match search(cave, game, budget) {
       :found(moves) => return moves
@@ -28,14 +42,47 @@ pub fn shortest_ending(cave: Cave, game: Game) -> List<Move>? {
 }
 
 // Looks for the shortest ending, if that has at most `budget` moves.
-pub fn search(cave: Cave, start: Game, budget: Int) -> Outcome {
+pub fn search(cave: Cave, start: Game, budget: Size) -> Outcome {
+  claim if result is :found(moves) { is_shortest_ending(cave, start, moves) }
+  claim if result is :hopeless {
+    every moves: List<Move> { not start.is_won_by(cave, moves) }
+  }
+
+  claim if result is :over_budget {
+    every moves: List<Move> {
+      if start.is_won_by(cave, moves) { moves.size > budget }
+    }
+  }
+
   var visits: List<Visit> = [Visit { game: start, move: :still, parent: 0, depth: 0 }]
   var index_of = Map<Game, Size>(), dropped_any = false, done = 0
   index_of[start] = 0
   while done < visits.size {
+    invariant 0 <= done <= visits.size and visits.size > 0
+    invariant visits[0].game == start and is_tree(cave, visits)
+    invariant is_queue(visits, done, budget) and is_index(index_of, visits)
+    invariant every at in 0..done { is_expanded(cave, visits, index_of, at, budget, dropped_any) }
+
     visit = visits[done]
-    if visit.game.mood() == :asleep { return :found(moves_to(visits, done)) }
-    for move in Move.all {
+    if visit.game.mood() == :asleep {
+      prove every moves: List<Move> {
+        if start.is_won_by(cave, moves) { visit.depth <= moves.size }
+      } by {
+        no_shortcut(cave, visits, index_of, done, budget, dropped_any, 0, moves)
+      }
+
+      return :found(moves_to(cave, visits, done))
+    }
+
+    for tried, move in Move.all {
+      invariant done < visits.size and visits[done] == visit
+      invariant visits[0].game == start and is_tree(cave, visits)
+      invariant is_queue(visits, done, budget) and is_index(index_of, visits)
+      invariant every at in 0..done { is_expanded(cave, visits, index_of, at, budget, dropped_any) }
+      invariant every each in 0..tried {
+        is_followed(cave, visits, index_of, visit, Move.all[each], budget, dropped_any)
+      }
+
       next = visit.game.after(cave, move) else continue
       if visit.depth + 1 + beats_needed(cave, next) > budget {
         dropped_any = true
@@ -48,13 +95,29 @@ pub fn search(cave: Cave, start: Game, budget: Int) -> Outcome {
     done += 1
   }
 
+  prove every moves: List<Move> {
+    if start.is_won_by(cave, moves) { dropped_any and moves.size > budget }
+  } by {
+    no_shortcut(cave, visits, index_of, done, budget, dropped_any, 0, moves)
+  }
+
   if dropped_any { :over_budget } else { :hopeless }
 }
 
-fn moves_to(visits: [Visit], last: Size) -> List<Move> {
+fn moves_to(cave: Cave, visits: [Visit], last: Size) -> List<Move> {
+  proved require is_tree(cave, visits)
+    and last < visits.size
+    and visits[last].game.mood() == :asleep
+  claim visits[0].game.is_won_by(cave, result) and result.size == visits[last].depth
+
   var moves = List<Move>(), at = last
   while at > 0 {
+    invariant at < visits.size and visits[at].game.is_won_by(cave, moves)
+    invariant visits[at].depth + moves.size == visits[last].depth
+
+    spec rest = moves
     moves.insert(0, visits[at].move)
+    prove moves[1..] == rest
     at = visits[at].parent
   }
 
@@ -64,6 +127,8 @@ fn moves_to(visits: [Visit], last: Size) -> List<Move> {
 // No ending is shorter than this. Each note needs time of its own, and also has to arrive at least
 // a beat after the one before it.
 fn beats_needed(cave: Cave, game: Game) -> Int {
+  claim result >= 0
+
   var beats = 0
   for place in game.notes {
     if place is not :heard {
