@@ -72,11 +72,12 @@ fn is_roomy(room: Cave) -> Bool {
 }
 
 // A later note starts in the turtle's lane and the first note doesn't, so lying still never wins.
+// It's at least three beats from the turtle, to give the player a moment.
 fn draw_game(edit rng: Rng, room: Cave, lane: [Square]) -> Game? {
   swimmer = try draw_eel(edit rng, room)
   first = try draw_stray(edit rng, room)
   stray = try draw_stray(edit rng, room)
-  early = (pick(edit rng, lane), pick(edit rng, [Direction.left, :right]))
+  early = (pick(edit rng, lane[2..]), pick(edit rng, [Direction.left, :right]))
 
   // Nothing starts on top of anything else, so that the first panel is easy to read.
   if Set.of(swimmer.body[..] + [first.0, stray.0, early.0]).size < eel.length + 3 { return none }

@@ -11,12 +11,13 @@ pub const passage_beats = 2 * eel.length
 // A note's position in the tune.
 pub type Note = Int where 0 <= it < tune_size
 
+// The solver tries these in order, so it lies still when gliding would gain nothing.
 pub table Move | letter: Char | direction: Direction? {
+  still        | '.'          | none
   up           | 'u'          | :up
   down         | 'd'          | :down
   left         | 'l'          | :left
   right        | 'r'          | :right
-  still        | '.'          | none
 }
 
 // The number of beats until a swallowed note is hummed out.
