@@ -8,7 +8,11 @@ pub type Eel { pub readonly body: [Square; length] }
   claim is_whole(@body)
 
 // What can stop a glide.
-pub type Obstacle = rock | turtle | itself
+pub table Obstacle | phrase: Str {
+  rock             | "rock"
+  turtle           | "the turtle"
+  itself           | "the eel's own neck"
+}
 
 // Each square is next to the one before it, and the body never doubles back. It's too short to
 // cross itself in any other way.

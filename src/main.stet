@@ -1,1 +1,57 @@
-fn main() {}
+import cli
+import io
+import system
+import ./puzzle
+import ./story { Story }
+
+// The Eel's Lullaby. Swallow the echoes and hum them out, so that the turtle hears 1, 2 and then 3.
+// MOVES has a letter for each beat: u, d, l or r to glide, or a period to lie still.
+type Command =
+  | play(seed: Int, moves: Text?)   // play your moves
+  | solve(seed: Int, moves: Text?)  // play your moves, and have the solver finish the game
+
+Command is cli.Cli
+
+type Failure = bad_move(Text) | no_ending(Text)
+
+fn story_of(seed: Int, moves: Text?) -> Story {
+  story.replay(puzzle.from_seed(seed), moves else "") catch bad {
+    fail Failure.bad_move(bad.message())
+  }
+}
+
+fn finish(edit game: Story) {
+  played = game.beats.size
+  if not game.finish() {
+    kept = story.letters_of(game.beats[..game.moves_worth_keeping()])
+    advice = if kept.is_empty() { "start again" } else { "go back to '{kept}'" }
+    fail Failure.no_ending("no ending can follow these moves, so {advice}")
+  }
+
+  if game.beats.size > played {
+    io.print_error("The solver's ending: {story.letters_of(game.beats[played..])}")
+  }
+}
+
+fn run(command: Command) {
+  (:play(seed, moves) | :solve(seed, moves)) = command
+  var game = story_of(seed, moves)
+  if command is :solve(_, _) { finish(edit game) }
+  io.print_error(game.verdict())
+}
+
+fn report(exit_code: u8, message: Str) -> u8 {
+  io.report(exit_code, "lullaby: {system.unquoted_line(message)}")
+}
+
+fn main() -> u8 {
+  command = cli.read<Command>("lullaby") catch e { return cli.report(e) }
+  run(command) catch failure {
+    return match failure {
+      :no_ending(message) => report(1, message)
+      :bad_move(message) => report(2, message)
+    }
+  }
+
+  0
+}

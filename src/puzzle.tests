@@ -1,4 +1,4 @@
-import ./sketches { played }
+import ./sketches { cave_in, game_in, played }
 
 test "every seed gives a cave that its solution wins" (seed: Int) {
   puzzle = from_seed(seed)
@@ -13,4 +13,18 @@ test "every seed gives a cave that its solution wins" (seed: Int) {
 
 test "seeds give different caves" {
   expect Set.of(List.filled_by(20, seed => from_seed(seed).cave)).size == 20
+}
+
+// If this fails, the seeds that players have shared no longer give their caves.
+test "a seed always gives the same cave" {
+  sketch = """
+    #.ba1..
+    Tdc.2#.
+    #..#..3
+    #..#...
+    #..#...
+    """
+  expect from_seed(1).cave.water_squares() == cave_in(sketch).water_squares()
+  expect from_seed(1).cave.turtle == cave_in(sketch).turtle
+  expect from_seed(1).start == game_in(sketch, [:left, :left, :left])
 }

@@ -1,0 +1,47 @@
+// These tests run the real main on a simulated machine.
+import server/scenarios { CommandResult, run_command }
+
+fn with_tool(scene: fn()) { scenarios.run(main, autostart: false, scene) }
+
+fn says(arguments: Str) -> Text {
+  result = run_command(arguments)
+  expect result.exit_code == 0
+  result.stderr
+}
+
+fn refusal(exit_code: u8, message: Str) -> CommandResult {
+  CommandResult { exit_code, stderr: "lullaby: {message}\n" }
+}
+
+test "play says how the game stands" with scenarios {
+  with_tool(() => {
+    expect says("play 1")
+      == "After 0 beats the turtle has heard 0 of 3 notes. The cave can be won in 14.\n"
+    expect says("play 1 .drd....d....")
+      == "After 13 beats the turtle has heard 2 of 3 notes. The cave can be won in 14.\n"
+    expect says("play 1 .DRD....D.....")
+      == "The turtle is asleep after 14 beats, the fewest possible.\n"
+    expect says("play 1 ....") == "Note 2 came out of turn on beat 4, and startled the turtle.\n"
+  })
+}
+
+test "solve finishes the game from where the player left it" with scenarios {
+  with_tool(() => {
+    expect says("solve 1 dr")
+      == "The solver's ending: .ullddlurrrd.........\nThe turtle is asleep after 23 beats. It can be done in 14.\n"
+    expect says("solve 1 .drd....d.....") == says("play 1 .drd....d.....")
+    expect run_command("solve 1 ....")
+      == refusal(1, "no ending can follow these moves, so go back to '.'")
+  })
+}
+
+test "a move that isn't allowed is refused" with scenarios {
+  with_tool(() => {
+    expect run_command("play 1 .u") == refusal(2, "move 2 (up) runs into rock")
+    expect run_command("solve 1 l") == refusal(2, "move 1 (left) runs into the eel's own neck")
+    expect run_command("play 1 .....") == refusal(2, "the game is over before move 5")
+    expect run_command("play 1 dx")
+      == refusal(2, "'x' isn't a move: use u, d, l and r to glide, and . to lie still")
+    expect run_command("play one") == refusal(2, "SEED has to be an integer (see --help)")
+  })
+}

@@ -1,0 +1,107 @@
+// A game from its start, beat by beat, with who chose each move.
+import ./eel { Obstacle }
+import ./puzzle { Puzzle }
+import ./rules { Game, GameOver, Move }
+import ./solver
+
+pub type Hand = player | solver
+
+// A move, and the position after it.
+pub data Beat { hand: Hand, move: Move, game: Game }
+
+pub type Story { pub readonly puzzle: Puzzle, pub readonly beats: List<Beat> = [] }
+  // Whoever chose it, each beat follows from the one before by the rules.
+  claim every at, beat in @beats {
+    game_after(@puzzle, @beats, at).after(@puzzle.cave, beat.move) == beat.game
+  }
+
+pub type BadMove = unknown(Char) | blocked(number: Int, Move, Obstacle) | too_late(number: Int)
+
+pub fn BadMove.message(self) -> Text {
+  match self {
+    :unknown(letter) => "'{letter}' isn't a move: use u, d, l and r to glide, and . to lie still"
+    :blocked(number, move, obstacle) => "move {number} ({move.name}) runs into {obstacle.phrase}"
+    :too_late(number) => "the game is over before move {number}"
+  }
+}
+
+// Plays moves as a player writes them, such as "rr.U d". Spaces and case don't matter.
+pub fn replay(take puzzle: Puzzle, letters: Str) -> Story {
+  var story = Story { puzzle }
+  for letter in letters.chars {
+    if letter.is_space() { continue }
+    move = Move.all.first_where(each => each.letter == letter.lower_ascii())
+      else fail BadMove.unknown(letter)
+    number = story.beats.size + 1
+    story.play(:player, move) catch refusal {
+      match refusal {
+        Obstacle(obstacle) => fail BadMove.blocked(number, move, obstacle)
+        GameOver(_) => fail BadMove.too_late(number)
+      }
+    }
+  }
+
+  story
+}
+
+fn game_after(puzzle: Puzzle, beats: [Beat], count: Int) -> Game {
+  if count == 0 { puzzle.start } else { beats[count - 1].game }
+}
+
+pub fn Story.latest(self) -> Game { game_after(@puzzle, @beats, @beats.size) }
+
+fn Story.play(edit self, hand: Hand, move: Move) {
+  game = @latest().play(@puzzle.cave, move)
+  @beats.push(Beat { hand, move, game })
+}
+
+// Has the solver play to the end. Returns false if the game can't be won any more.
+pub fn Story.finish(edit self) -> Bool {
+  claim if result {
+    @latest().mood() == :asleep and (old @beats).is_prefix_of(@beats)
+  }
+
+  claim every moves: List<Move> {
+    if (old self).latest().is_won_by(@puzzle.cave, moves) {
+      result and @beats.size <= (old @beats).size + moves.size
+    }
+  }
+
+  ending = solver.shortest_ending(@puzzle.cave, @latest()) else return false
+  for done, move in ending {
+    invariant @puzzle == old @puzzle and @latest().is_won_by(@puzzle.cave, ending[done..])
+    invariant (old @beats).is_prefix_of(@beats) and @beats.size == (old @beats).size + done
+
+    prove ending[done..][1..] == ending[done + 1..]
+    @play(:solver, move) catch _ { panic("the solver's moves are allowed") }
+  }
+
+  true
+}
+
+// Returns the most moves, from the start, after which the game could still be won.
+pub fn Story.moves_worth_keeping(self) -> Size {
+  @beats.partition_point(beat => solver.shortest_ending(@puzzle.cave, beat.game) is not none)
+}
+
+// Writes moves in the way that `replay` reads them.
+pub fn letters_of(beats: [Beat]) -> Text { beats.map(beat => "{beat.move.letter}").join("") }
+
+// Says how the game stands, in a sentence or two.
+pub fn Story.verdict(self) -> Text {
+  game = @latest()
+  beats = @beats.size.with_noun("beat", "beats")
+  best = @puzzle.solution.size
+  match game.mood() {
+    :asleep if @beats.size == best => "The turtle is asleep after {beats}, the fewest possible."
+    :asleep => "The turtle is asleep after {beats}. It can be done in {best}."
+    :startled => {
+      note = game.notes.find(:jarring) else panic("only a jarring note startles the turtle")
+      "Note {note + 1} came out of turn on beat {@beats.size}, and startled the turtle."
+    }
+    :wakeful => {
+      heard = game.notes.count(place => place is :heard)
+      "After {beats} the turtle has heard {heard} of {rules.tune_size} notes. The cave can be won in {best}."
+    }
+  }
+}
