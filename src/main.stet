@@ -2,17 +2,23 @@ import cli
 import io
 import system
 import ./puzzle
+import ./slate
 import ./story { Story }
 
 // The Eel's Lullaby. Swallow the echoes and hum them out, so that the turtle hears 1, 2 and then 3.
 // MOVES has a letter for each beat: u, d, l or r to glide, or a period to lie still.
 type Command =
-  | play(seed: Int, moves: Text?)   // play your moves
-  | solve(seed: Int, moves: Text?)  // play your moves, and have the solver finish the game
+  | play(seed: Int, moves: Text?, Output)   // draw your moves on a slate
+  | solve(seed: Int, moves: Text?, Output)  // draw your moves, and the shortest ending in yellow
+
+data Output {
+  out: cli.File?,  // save the SVG slate here instead of printing it
+}
 
 Command is cli.Cli
+Output is cli.Cli { out as "-o --out" }
 
-type Failure = bad_move(Text) | no_ending(Text)
+type Failure = bad_move(Text) | no_ending(Text) | write_failed(Text)
 
 fn story_of(seed: Int, moves: Text?) -> Story {
   story.replay(puzzle.from_seed(seed), moves else "") catch bad {
@@ -34,9 +40,13 @@ fn finish(edit game: Story) {
 }
 
 fn run(command: Command) {
-  (:play(seed, moves) | :solve(seed, moves)) = command
+  (:play(seed, moves, output) | :solve(seed, moves, output)) = command
   var game = story_of(seed, moves)
-  if command is :solve(_, _) { finish(edit game) }
+  if command is :solve(_, _, _) { finish(edit game) }
+  io.save_or_print(output.out?.path(), add => slate.draw(seed, game, add)) catch e {
+    fail Failure.write_failed("couldn't write the slate: {e.text()}")
+  }
+
   io.print_error(game.verdict())
 }
 
@@ -50,6 +60,7 @@ fn main() -> u8 {
     return match failure {
       :no_ending(message) => report(1, message)
       :bad_move(message) => report(2, message)
+      :write_failed(message) => report(3, message)
     }
   }
 

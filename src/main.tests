@@ -1,5 +1,5 @@
 // These tests run the real main on a simulated machine.
-import server/scenarios { CommandResult, run_command }
+import server/scenarios { CommandResult, read_file, run_command }
 
 fn with_tool(scene: fn()) { scenarios.run(main, autostart: false, scene) }
 
@@ -43,5 +43,23 @@ test "a move that isn't allowed is refused" with scenarios {
     expect run_command("play 1 dx")
       == refusal(2, "'x' isn't a move: use u, d, l and r to glide, and . to lie still")
     expect run_command("play one") == refusal(2, "SEED has to be an integer (see --help)")
+  })
+}
+
+test "the slate is printed, or saved if there's a file to save it in" with scenarios {
+  with_tool(() => {
+    printed = run_command("play 1 .d").stdout
+    expect printed.starts_with("<svg ") and printed.ends_with("</svg>\n")
+    expect printed.contains("After 2 beats the turtle has heard 0 of 3 notes.")
+    expect run_command("play 1 .d -o slate.svg").stdout == ""
+    expect read_file("slate.svg") == printed
+
+    // A command that's refused leaves the last slate alone.
+    expect run_command("play 1 u -o slate.svg").exit_code == 2
+    expect run_command("solve 1 .... -o slate.svg").exit_code == 1
+    expect read_file("slate.svg") == printed
+
+    expect run_command("play 1 -o missing/slate.svg")
+      == refusal(3, "couldn't write the slate: \"missing/slate.svg\": no such file or folder")
   })
 }
