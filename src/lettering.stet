@@ -67,5 +67,5 @@ pub fn write(edit rng: Rng, line: Str, x: F64, y: F64, size: F64) -> Html {
     left += F64(width) + letter_gap
   }
 
-  "<g aria-label='{line}' stroke-width='1.9' transform='translate({x} {y}) scale({size})'>{letters}</g>"
+  "<g aria-label='{line}' transform='translate({x} {y}) scale({size})'>{letters}</g>"
 }

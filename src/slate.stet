@@ -3,25 +3,63 @@ import markup
 import random { Rng }
 import ./chalk { Point }
 import ./lettering
+import ./panel
+import ./rules
 import ./story { Story }
 
-const width = 1400
-const heading_height = 200
+const most_columns = 4
+const margin = 50
+const width = most_columns * panel.width + 2 * margin
+const heading_height = 190
 
 // Passes the file to `add` a piece at a time, since a long game makes a large one.
 pub fn draw<E>(seed: Int, story: Story, add: fn([u8]) fails E) {
+  // The first panel shows the start. When there are only a few, they're drawn larger.
+  count = story.beats.size + 1
+  columns = if count <= 4 { min(count, 2) } else if count <= 9 { 3 } else { most_columns }
+  zoom = F64(most_columns) / F64(max(columns, 2))
+  height =
+    heading_height + count.ceil_div(columns) * panel.height * most_columns / max(columns, 2) + 35
+  left = F64(width) / 2.0 - zoom * F64(columns * panel.width) / 2.0
+
   var rng = random.stream(seed, 1)
-  add(blank(heading_height + 40, "The Eel's Lullaby, cave {seed}").xml())
+  walls = panel.shared_walls(edit rng, story.puzzle.cave)
+  add(blank(height, "The Eel's Lullaby, cave {seed}", walls).xml())
   add(heading(edit rng, seed, story).xml())
+  for number in 0..count {
+    corner = Point {
+      x: F64(number % columns * panel.width),
+      y: F64(number / columns * panel.height),
+    }
+
+    drawing = draw_beat(edit rng, story, number, corner)
+    placed: Html = "<g class='panel' transform='translate({left} {heading_height}) scale({zoom})'>{drawing}</g>\n"
+    add(placed.xml())
+  }
+
   add("</svg>\n")
 }
 
+fn draw_beat(edit rng: Rng, story: Story, number: Size, corner: Point) -> Html {
+  beat = story.beats.get(number - 1)
+  caption = if beat is some(played) { "{number}. {played.move.name}" } else { "start" }
+  drawing = panel.draw(edit rng, story.puzzle.cave, beat?.game else story.puzzle.start, caption)
+
+  // It's moved before it's chalked, so that each panel gets a different part of the grain.
+  moved: Html = "<g transform='translate({corner})'>{drawing}</g>"
+  dust = chalk.smudge(edit rng, Point { x: corner.x + 160.0, y: corner.y + 130.0 })
+  Html.join([
+    dust,
+    chalk.drawn_in(if beat?.hand == :solver { chalk.yellow } else { chalk.white }, moved),
+  ])
+}
+
 // Opens the file, and draws an empty slate in a wooden frame.
-fn blank(height: Int, title: Str) -> Html {
+fn blank(height: Int, title: Str, definitions: Html) -> Html {
   """
     <svg xmlns='http://www.w3.org/2000/svg' width='{width}' height='{height}' viewBox='0 0 {width} {height}' fill='none' stroke-width='2' stroke-linecap='round' stroke-linejoin='round'>
     <title>{title}</title>
-    <defs>{chalk.filters}</defs>
+    <defs>{chalk.filters}{definitions}</defs>
     <rect width='{width}' height='{height}' rx='18' fill='#96693f'/>
     <rect x='7' y='7' width='{width - 14}' height='{height - 14}' rx='13' stroke='#b48656'/>
     <rect x='13' y='13' width='{width - 26}' height='{height - 26}' rx='10' stroke='#825832' stroke-width='1' stroke-dasharray='310 40 120 25'/>
@@ -30,11 +68,23 @@ fn blank(height: Int, title: Str) -> Html {
     """
 }
 
+const reminders: List<Text> = [
+  "the turtle must hear 1, 2, then 3",
+  "a note spends {rules.passage_beats} beats in the eel",
+  "and leaves the way the tail points",
+]
+
 fn heading(edit rng: Rng, seed: Int, story: Story) -> Html {
   dust = chalk.smudge(edit rng, Point { x: 760.0, y: 110.0 })
-  title = lettering.write(edit rng, "The Eel's Lullaby", 62.0, 98.0, 2.4)
-  number = lettering.write(edit rng, "cave {seed}", 530.0, 98.0, 1.3)
-  verdict = lettering.write(edit rng, story.verdict(), 64.0, 150.0, 1.1)
-  words = chalk.drawn_in(chalk.white, Html.join([title, number, verdict]))
+  var lines: List<Html> = [
+    lettering.write(edit rng, "The Eel's Lullaby", 70.0, 98.0, 2.4),
+    lettering.write(edit rng, "cave {seed}", 500.0, 98.0, 1.3),
+    lettering.write(edit rng, story.verdict(), 72.0, 150.0, 1.1),
+  ]
+  for row, reminder in reminders {
+    lines.push(lettering.write(edit rng, reminder, 1040.0, 76.0 + 24.0 * F64(row), 0.85))
+  }
+
+  words = chalk.drawn_in(chalk.white, Html.join(lines))
   "{dust}{words}\n"
 }

@@ -1,0 +1,198 @@
+// Chalk drawings of the cave and what's in it. The cave's top left corner is at (0, 0).
+import markup
+import random { Rng }
+import ./cave { Cave, Direction, Square }
+import ./chalk { Point }
+import ./eel { Eel }
+import ./lettering
+import ./rules { Mood, Note }
+
+pub const square_size = 40.0
+
+pub table note_color(note: Note) -> Literal {
+  0 => "#ff9fbd"
+  1 => "#8ad4ff"
+  2 => "#a4eb9b"
+}
+
+pub fn middle_of(square: Square) -> Point {
+  Point { x: (F64(square.x) + 0.5) * square_size, y: (F64(square.y) + 0.5) * square_size }
+}
+
+// Returns the point that's so far ahead of this one, and so far to one side.
+fn offset(from: Point, direction: Direction, ahead: F64, aside: F64 = 0.0) -> Point {
+  (dx, dy) = (F64(direction.dx), F64(direction.dy))
+  Point { x: from.x + dx * ahead - dy * aside, y: from.y + dy * ahead + dx * aside }
+}
+
+// Draws craggy walls with hatching behind them, and a dot on each square of water.
+pub fn walls(edit rng: Rng, room: Cave) -> Html {
+  var outline = "", hatching = "", dots = ""
+  half = square_size / 2.0
+  for square in room.water_squares() + [room.turtle] {
+    middle = middle_of(square)
+    if square != room.turtle { dots.add("M{middle}h.3") }
+    for side in Direction.all {
+      if room.water_toward(square, side) is not none or square.toward(side) == room.turtle {
+        continue
+      }
+
+      outline.add("M{offset(middle, side, half, -half)}")
+      for along in [-10.0, 0.0, 10.0] {
+        outline.add("L{offset(middle, side, half + 1.0, along).shaken(edit rng, 2.0)}")
+      }
+
+      outline.add("L{offset(middle, side, half, half)}")
+      for along in [-15.0, -5.0, 5.0, 15.0] {
+        hatching.add("M{offset(middle, side, half + 8.0, along).shaken(edit rng, 1.2)}m-3 3l6 -6")
+      }
+    }
+  }
+
+  """
+    <path d='{outline}'/><path d='{hatching}' stroke-width='1.3' opacity='.5'/><path d='{dots}' stroke-width='3' opacity='.5'/>
+    """
+}
+
+// The turtle faces into the cave.
+pub fn turtle(square: Square, mood: Mood) -> Html {
+  face: Html = match mood {
+    :wakeful => "<ellipse cx='13' cy='-4' rx='6' ry='5.5'/><path d='M14 -5v.3' stroke-width='3.6'/>"
+    :startled => "<ellipse cx='13' cy='-6' rx='6' ry='6'/><circle cx='14' cy='-7' r='2.4'/><path d='M22 -15l4 -6M26 -9l7 -3M16 -17l1 -7'/>"
+    :asleep =>
+      "<ellipse cx='14' cy='6' rx='6' ry='4.5'/><path d='M12 5q2.5 2.5 5 0' stroke-width='1.3'/>"
+  }
+
+  middle = middle_of(square)
+  facing = if square.x == 0 { 1 } else { -1 }
+  snore: Html = if mood == :asleep {
+    "<path d='M0 -14h5l-5 5h5M9 -23h7l-7 7h7' transform='translate({middle}) translate({facing * 6 - 8} -18)'/>"
+  } else {
+    ""
+  }
+
+  """
+    <g class='turtle {mood}' transform='translate({middle}) scale({facing} 1)' stroke-width='1.7'><path d='M-16 6C-16 -14 8 -14 8 6Z' fill='currentColor' fill-opacity='.25'/><path d='M-14 -1L-8 1L-4 -3L0 1L6 -1M-8 1V6M0 1V6M-4 -3V-9' stroke-width='1.1'/><path d='M-12 7v4h4v-4M0 7v4h4v-4M-16 5l-2 2'/>{face}</g>{snore}
+    """
+}
+
+// Returns a point on a smooth curve through the eel. The middle of the mouth's square is at 0, and
+// each square further back adds 1.
+fn spine(swimmer: Eel, along: F64) -> Point {
+  at = along.round().to_int_clamped(0, eel.length - 1)
+  middle = middle_of(swimmer.body[at])
+  forward = if at == 0 {
+    swimmer.mouth_direction()
+  } else {
+    swimmer.body[at].direction_to(swimmer.body[at - 1])
+  }
+
+  back = if at == eel.length - 1 {
+    swimmer.tail_direction()
+  } else {
+    swimmer.body[at].direction_to(swimmer.body[at + 1])
+  }
+
+  // It's a parabola from the edge where the body enters this square to the one where it leaves.
+  t = along - F64(at) + 0.5
+  half = square_size / 2.0
+  offset(offset(middle, forward, half * (1.0 - t) * (1.0 - t)), back, half * t * t)
+}
+
+// Returns a point beside the spine, on one side or the other by the sign of `aside`.
+fn flank(swimmer: Eel, along: F64, aside: F64) -> Point {
+  (here, next) = (spine(swimmer, along), spine(swimmer, along + 0.01))
+  (dx, dy) = (next.x - here.x, next.y - here.y)
+  scale = aside / (dx * dx + dy * dy).sqrt()
+  Point { x: here.x - dy * scale, y: here.y + dx * scale }
+}
+
+// The eel's half width at each point of its spine, from its open jaws to the tip of its tail.
+const girth: List<(F64, F64)> = [
+  (-0.42, 7.0),
+  (-0.32, 11.0),
+  (-0.15, 13.5),
+  (0.1, 14.0),
+  (0.35, 12.5),
+  (0.6, 11.5),
+  (0.8, 11.5),
+  (1.0, 11.5),
+  (1.2, 11.5),
+  (1.4, 11.5),
+  (1.6, 11.5),
+  (1.8, 11.0),
+  (2.0, 11.0),
+  (2.2, 11.0),
+  (2.4, 10.5),
+  (2.6, 10.0),
+  (2.8, 9.0),
+  (3.0, 7.0),
+  (3.2, 4.5),
+  (3.47, 0.0),
+]
+
+pub fn eel_figure(swimmer: Eel) -> Html {
+  var outline = "M{spine(swimmer, -0.14)}"
+  for (along, half_width) in girth { outline.add("L{flank(swimmer, along, half_width)}") }
+  for (along, half_width) in girth.reversed() {
+    outline.add("L{flank(swimmer, along, -half_width)}")
+  }
+
+  var ribs = ""
+  for rib in 2..12 {
+    along = F64(rib) / 4.0
+    ribs.add(
+      "M{flank(swimmer, along, 6.0)}Q{spine(swimmer, along + 0.12)} {flank(swimmer, along, -6.0)}"
+    )
+  }
+
+  eyes = "M{flank(swimmer, 0.08, 7.0)}h.1M{flank(swimmer, 0.08, -7.0)}h.1"
+  """
+    <path class='eel' d='{outline}Z' fill='{chalk.slate}'/><path d='{outline}Z' fill='currentColor' fill-opacity='.16' stroke='none'/><path d='{ribs}' stroke-width='1' opacity='.45'/><path d='{eyes}' stroke-width='5'/>
+    """
+}
+
+fn numeral(edit rng: Rng, note: Note) -> Html {
+  lettering.write(edit rng, "{note + 1}", -3.2, 5.6, 0.75)
+}
+
+// A ring, with ripples on the side that it's flying toward.
+pub fn echo(edit rng: Rng, note: Note, at: Point, direction: Direction) -> Html {
+  turn = match direction {
+    :right => 0
+    :down => 90
+    :left => 180
+    :up => 270
+  }
+
+  label = numeral(edit rng, note)
+  """
+    <g class='echo' transform='translate({at})' stroke='{note_color(note)}'><circle r='9.5' fill='{chalk.slate}'/><path d='M12 -6Q16 0 12 6M17 -3.500Q19.5 0 17 3.5' transform='rotate({turn})'/>{label}</g>
+    """
+}
+
+// A solid bead, which moves half a square down the eel on each beat.
+pub fn bead(edit rng: Rng, note: Note, swimmer: Eel, wait: Int) -> Html {
+  // Any that are waiting their turn bunch up in front of the jaws.
+  crept = F64(rules.passage_beats - wait)
+  at = spine(swimmer, -0.25 + crept * (if crept < 0.0 { 0.3 } else { 0.5 }))
+  label = numeral(edit rng, note)
+  """
+    <g class='bead' transform='translate({at})' stroke='black' stroke-width='3.2'><circle r='10.5' fill='{note_color(note)}' stroke-width='1'/>{label}</g>
+    """
+}
+
+// A written note, for one that has reached the turtle. It's crossed out if it came out of turn.
+pub fn quaver(note: Note, at: Point, is_in_turn: Bool) -> Html {
+  cross: Html = if is_in_turn {
+    ""
+  } else {
+    "<path d='M-9 -16L12 6M12 -16L-9 6' stroke='currentColor'/>"
+  }
+
+  kind = if is_in_turn { "heard" } else { "jarring" }
+  color = note_color(note)
+  """
+    <g class='{kind}' transform='translate({at})' stroke='{color}'><ellipse rx='4.5' ry='3.2' transform='rotate(-20)' fill='{color}'/><path d='M4.5 -1V-16q1 5 6 7'/>{cross}</g>
+    """
+}

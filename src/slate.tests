@@ -1,0 +1,80 @@
+import ./puzzle
+import ./rules { Game }
+
+fn panels_of(seed: Int, story: Story) -> List<Text> {
+  var file = List<u8>()
+  draw(seed, story, piece => file.extend(piece))
+  svg = file.into_text() else panic("not UTF-8")
+  expect not svg.contains("NaN")
+  svg.split_text("<g class='panel'").list()[1..].map(each => copy each)
+}
+
+const colors: List<Text> = ["#ff9fbd", "#8ad4ff", "#a4eb9b"]
+
+// Checks that each note is drawn once, in its own color and as what it now is.
+fn expect_notes(drawing: Str, game: Game) {
+  marks = drawing.split_text("<g class='")
+    .list()
+    .filter(mark => colors.any(color => mark.contains(color)))
+  expect marks.size == 3
+  for note, place in game.notes {
+    expect marks[note].contains(colors[note])
+    match place {
+      :echo(square, direction) => {
+        degrees =
+          ["right", "down", "left", "up"].find(direction.name) else panic("no such direction")
+        expect marks[note].starts_with("echo'")
+          and marks[note].contains("rotate({90 * degrees})'/><g")
+        is_alone = game.notes.count(other => other is :echo(at, _) and at == square) == 1
+        middle = "{40 * Int(square.x) + 20}.0 {40 * Int(square.y) + 20}.0"
+        if is_alone {
+          expect marks[note].starts_with("echo' transform='translate({middle})'")
+        }
+      }
+      :bead(_) =>
+        expect marks[note].starts_with("bead'") and marks[note].contains("label='{note + 1}'")
+      :heard => expect marks[note].starts_with("heard'")
+      :jarring => expect marks[note].starts_with("jarring'")
+    }
+  }
+}
+
+test "each beat has a panel that shows every note, and the solver's are yellow" (
+  seed: u8,
+  played: u8,
+) {
+  set_time_limit(120s)
+  cave = puzzle.from_seed(seed)
+  opening = cave.solution[..Int(played) % cave.solution.size]
+  var game = story.replay(cave, opening.map(move => "{move.letter}").join(""))
+  expect game.finish()
+
+  panels = panels_of(seed, game)
+  expect panels.size == game.beats.size + 1
+  expect panels[0].contains("label='start'") and not panels[0].contains(chalk.yellow)
+  expect_notes(panels[0], cave.start)
+  for at, beat in game.beats {
+    drawing = panels[at + 1]
+    expect drawing.contains("label='{at + 1}. {beat.move.name}'")
+    expect drawing.contains(chalk.yellow) == (at >= opening.size)
+    expect drawing.contains("turtle asleep") == (at == game.beats.size - 1)
+    expect_notes(drawing, beat.game)
+  }
+}
+
+test "a lost game ends with a startled turtle" {
+  game = story.replay(puzzle.from_seed(1), "....")
+  last = panels_of(1, game)[4]
+  expect last.contains("turtle startled")
+  expect_notes(last, game.latest())
+}
+
+test "a bead creeps from the mouth to the tail at half a square a beat" {
+  // This eel lies along y = 60. Its tail's square is centered on x = 20, and a beat later on x
+  // = 60.
+  game = story.replay(puzzle.from_seed(3), "ld..rrrr")
+  panels = panels_of(3, game)
+  expect panels[7].contains("bead' transform='translate(30.0 60.0)'")
+  expect panels[8].contains("bead' transform='translate(50.0 60.0)'")
+  expect panels[8].contains("bead' transform='translate(70.0 60.0)'")
+}
