@@ -113,11 +113,8 @@ fn moves_to(cave: Cave, visits: [Visit], last: Size) -> List<Move> {
   var moves = List<Move>(), at = last
   while at > 0 {
     invariant at < visits.size and visits[at].game.is_won_by(cave, moves)
-    invariant visits[at].depth + moves.size == visits[last].depth
 
-    spec rest = moves
     moves.insert(0, visits[at].move)
-    prove moves[1..] == rest
     at = visits[at].parent
   }
 

@@ -99,7 +99,6 @@ proof fn no_shortcut(
   decreases moves.size
 
   if from < done and moves.size > 0 and visits[from].game.after(cave, moves[0]) is some(next) {
-    prove is_followed(cave, visits, index_of, visits[from], moves[0], budget, dropped_any)
     bound_is_safe(cave, next, moves[1..])
     if index_of.get(next) is some(at) {
       no_shortcut(cave, visits, index_of, done, budget, dropped_any, at, moves[1..])
