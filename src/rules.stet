@@ -1,5 +1,4 @@
 // The rules of the game. The command, the solver and the maker of caves all play by `Game.play`.
-import arrays
 import ./cave { Cave, Direction, Square }
 import ./eel { Eel }
 
@@ -38,7 +37,8 @@ pub type Game { pub readonly eel: Eel, pub readonly notes: Notes }
   claim is_single_file(@notes)
 
 pub fn Game.new(eel: Eel, echoes: [(Square, Direction); tune_size]) -> Game {
-  Game { eel, notes: arrays.map(echoes, ((square, direction)) => Place.echo(square, direction)) }
+  [a, b, c] = echoes
+  Game { eel, notes: [:echo(a.0, a.1), :echo(b.0, b.1), :echo(c.0, c.1)] }
 }
 
 pub fn Game.mood(self) -> Mood {
@@ -79,7 +79,11 @@ pub fn Game.play(self, cave: Cave, move: Move) -> Game {
   if @mood() != :wakeful { fail GameOver {} }
   moved = if move.direction is some(direction) { @eel.glide(cave, direction) } else { @eel }
 
-  var notes: Notes = arrays.filled_by(note => drift(cave, moved, @notes[note], @is_due(note)))
+  var notes = @notes
+  for note in 0..tune_size {
+    notes[note] = drift(cave, moved, @notes[note], @is_due(note))
+  }
+
   for note in 0..tune_size {
     if notes[note] is :echo(square, _) and square == moved.mouth() {
       notes[note] = :bead(u8(next_wait(notes)))
@@ -117,6 +121,8 @@ fn drift(cave: Cave, eel: Eel, place: Place, is_due: Bool) -> Place {
 
 // A bounce takes a whole beat: half a square to the wall, and half a square back.
 fn fly(cave: Cave, square: Square, direction: Direction, is_due: Bool) -> Place {
+  claim flies(cave, square, direction, result)
+
   if cave.water_toward(square, direction) is some(next) { return :echo(next, direction) }
   if square.toward(direction) != cave.turtle { return :echo(square, direction.reversed()) }
   if is_due { :heard } else { :jarring }
@@ -137,7 +143,7 @@ fn longest_wait(notes: Notes) -> Int {
 
 // No two beads are due out on the same beat, and a bead is only held up by those ahead of it.
 fn is_single_file(notes: Notes) -> Bool {
-  [a, b, c] = arrays.map(notes, place => place.wait())
+  (a, b, c) = (notes[0].wait(), notes[1].wait(), notes[2].wait())
   beads = a.sign() + b.sign() + c.sign()
   (a == 0 or (a != b and a != c))
     and (b == 0 or b != c)
