@@ -14,3 +14,13 @@ The spec leaves these open. Each has the answer that the program gives today.
 5. The solver's ending wins by the same rules that I play by, and no ending is shorter.
 6. The slate shows the game as it was played: a panel for each beat, with the solver's in yellow.
 7. The same seed always gives me the same cave.
+
+## Other rules that a player would notice
+- Two notes that reach the turtle on the same beat aren't in order, so they startle it.
+- A note that's hummed at a wall bounces at once, and stays on the tail's square for that beat.
+- The mouth may glide into the square that the tail is leaving.
+- Moves may be in capitals, and spaces between them are ignored.
+- A move that isn't allowed, or that comes after the game has ended, is refused. No slate is written then, nor when the solver finds no ending.
+- The solver's ending is the shortest from where the player stopped. Of equally short ones, it takes the one that comes first in the order still, up, down, left, right.
+- In each cave, note 2 or 3 starts in line with the turtle, at least three beats away, and note 1 doesn't. The water has no dead ends.
+- The first panel shows the start, so a game of n beats has n + 1 panels.
