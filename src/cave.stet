@@ -31,8 +31,19 @@ pub fn square_at(x: Int, y: Int) -> Square? {
 
 pub fn Square.toward(self, direction: Direction) -> Square? {
   claim if result is some(next) { @distance_to(next) == 1 }
+  claim every next: Square { (result == next) == is_step(self, direction, next) }
 
   square_at(Int(@x) + direction.dx, Int(@y) + direction.dy)
+}
+
+// What each direction means. It doesn't use Direction's columns, so that a slip in them is caught.
+pub spec fn is_step(from: Square, direction: Direction, to: Square) -> Bool {
+  match direction {
+    :up => to.x == from.x and to.y + 1 == from.y
+    :down => to.x == from.x and to.y == from.y + 1
+    :left => to.y == from.y and to.x + 1 == from.x
+    :right => to.y == from.y and to.x == from.x + 1
+  }
 }
 
 // Counts the steps between two squares, as if there were no rock.
@@ -52,7 +63,13 @@ pub fn Square.direction_to(self, neighbor: Square) -> Direction {
 // The turtle's square isn't open water, whatever `flooded` says, and all outside the grid is rock.
 pub data Cave { flooded: [[Bool; width]; height], turtle: Square }
 
+pub spec fn Cave.is_rock(self, square: Square) -> Bool {
+  not @flooded[square.y][square.x] and square != @turtle
+}
+
 pub fn Cave.is_water(self, square: Square) -> Bool {
+  claim result == not (@is_rock(square) or square == @turtle)
+
   @flooded[square.y][square.x] and square != @turtle
 }
 

@@ -7,6 +7,11 @@ pub const length = 4
 pub type Eel { pub readonly body: [Square; length] }
   claim is_whole(@body)
 
+  // The eel never lies on top of itself.
+  claim every at in 0..length {
+    every ahead in 0..at { @body[ahead] != @body[at] }
+  }
+
 // What can stop a glide.
 pub table Obstacle | phrase: Str {
   rock             | "rock"
@@ -42,6 +47,11 @@ pub fn Eel.glide(self, cave: Cave, direction: Direction) -> Eel {
   claim if succeeds {
     every at in 1..length { result.body[at] == @body[at - 1] }
   }
+
+  // A refusal names what's really in the way.
+  claim if fails Obstacle.turtle { @body[0].toward(direction) == cave.turtle }
+  claim if fails Obstacle.itself { @body[0].toward(direction) == @body[1] }
+  claim if fails Obstacle.rock and @body[0].toward(direction) is some(ahead) { cave.is_rock(ahead) }
 
   [mouth, neck, belly, _] = @body
   next = mouth.toward(direction) else fail Obstacle.rock

@@ -1,5 +1,5 @@
 // The rules of the game. The command, the solver and the maker of caves all play by `Game.play`.
-import ./cave { Cave, Direction, Square }
+import ./cave { Cave, Direction, Square, is_step }
 import ./eel { Eel }
 
 pub const tune_size = 3
@@ -55,6 +55,13 @@ pub fn Game.play(self, cave: Cave, move: Move) -> Game {
   claim if @mood() == :wakeful and move == :still { succeeds and result.eel == @eel }
   claim if succeeds { @eel.mouth().distance_to(result.eel.mouth()) <= 1 }
 
+  // Each move that's allowed is accepted, no other is, and the eel goes the way that it names.
+  claim succeeds == @allows(cave, move)
+  claim if succeeds and move != :still {
+    leads_to(move, @eel.body[0], result.eel.body[0])
+      and every at in 1..eel.length { result.eel.body[at] == @eel.body[at - 1] }
+  }
+
   // No note is lost: each goes on from where it was.
   claim if succeeds {
     every note in 0..tune_size { goes_on(cave, result.eel, @notes[note], result.notes[note]) }
@@ -95,7 +102,29 @@ pub fn Game.play(self, cave: Cave, move: Move) -> Game {
 
 // Returns none if the move isn't allowed.
 pub fn Game.after(self, cave: Cave, move: Move) -> Game? {
+  claim (result is not none) == @allows(cave, move)
+  claim if result is some(next) { @play(cave, move) == next }
+
   @play(cave, move) catch _ { none }
+}
+
+// Until the game ends, the eel may lie still, or glide into any open water but its own neck.
+pub spec fn Game.allows(self, cave: Cave, move: Move) -> Bool {
+  @mood() == :wakeful
+    and (move == :still or any next: Square {
+      leads_to(move, @eel.body[0], next) and cave.is_water(next) and next != @eel.body[1]
+    })
+}
+
+// Where each move takes the mouth. It doesn't use Move's columns, so that a slip in them is caught.
+pub spec fn leads_to(move: Move, from: Square, to: Square) -> Bool {
+  match move {
+    :still => to == from
+    :up => is_step(from, :up, to)
+    :down => is_step(from, :down, to)
+    :left => is_step(from, :left, to)
+    :right => is_step(from, :right, to)
+  }
 }
 
 // Whether all of these moves are allowed, and the last of them leaves the turtle asleep.
