@@ -24,6 +24,13 @@ pub table Direction.reversed(self) -> Direction {
   :right => :left
 }
 
+// A step in the reversed direction leads back.
+claim every from: Square {
+  every direction: Direction {
+    if from.toward(direction) is some(next) { next.toward(direction.reversed()) == from }
+  }
+}
+
 // Returns none outside the grid.
 pub fn square_at(x: Int, y: Int) -> Square? {
   if 0 <= x < width and 0 <= y < height { Square { x: u8(x), y: u8(y) } } else { none }
@@ -75,6 +82,10 @@ pub fn Cave.is_water(self, square: Square) -> Bool {
 
 // Returns the next square in this direction, if it's open water.
 pub fn Cave.water_toward(self, square: Square, direction: Direction) -> Square? {
+  claim every next: Square {
+    (result == next) == (is_step(square, direction, next) and @is_water(next))
+  }
+
   next = try square.toward(direction)
   if @is_water(next) { next } else { none }
 }

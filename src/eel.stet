@@ -1,5 +1,5 @@
 // The eel's body, and how it glides.
-import ./cave { Cave, Direction, Square }
+import ./cave { Cave, Direction, Square, is_step }
 
 pub const length = 4
 
@@ -39,6 +39,15 @@ pub fn Eel.mouth(self) -> Square { @body[0] }
 pub fn Eel.tail(self) -> Square { @body[length - 1] }
 pub fn Eel.mouth_direction(self) -> Direction { @body[1].direction_to(@mouth()) }
 pub fn Eel.tail_direction(self) -> Direction { @body[length - 2].direction_to(@tail()) }
+
+// The mouth and the tail are the two ends of the body, and each points straight out of it.
+claim every eel: Eel {
+  [mouth, neck, belly, tail] = eel.body
+  eel.mouth() == mouth
+    and eel.tail() == tail
+    and is_step(neck, eel.mouth_direction(), mouth)
+    and is_step(belly, eel.tail_direction(), tail)
+}
 
 // The mouth may follow the tail into its square, since the tail leaves on the same beat.
 pub fn Eel.glide(self, cave: Cave, direction: Direction) -> Eel {

@@ -43,6 +43,7 @@ pub fn Game.new(eel: Eel, echoes: [(Square, Direction); tune_size]) -> Game {
 
 pub fn Game.mood(self) -> Mood {
   claim (result == :asleep) == every place in @notes { place is :heard }
+  claim (result == :startled) == any place in @notes { place is :jarring }
 
   if @notes.has(:jarring) { return :startled }
   if @notes.all(place => place is :heard) { :asleep } else { :wakeful }
@@ -74,13 +75,15 @@ pub fn Game.play(self, cave: Cave, move: Move) -> Game {
     }
   }
 
-  // A note only counts as heard if all the notes before it were heard on earlier beats.
+  // A note only counts as heard if all the notes before it were heard on earlier beats, and only
+  // startles the turtle if they weren't.
   claim if succeeds {
-    every note in 0..tune_size {
-      if result.notes[note] is :heard and @notes[note] is not :heard {
-        every earlier in 0..note { @notes[earlier] is :heard }
-      }
-    }
+    every note in 0..tune_size { is_judged_fairly(@notes, result.notes, note) }
+  }
+
+  // A note spends eight beats in the eel, unless it has to queue.
+  claim if succeeds {
+    every note in 0..tune_size { joins_queue(@notes, result.notes, note) }
   }
 
   if @mood() != :wakeful { fail GameOver {} }
@@ -194,11 +197,14 @@ pub spec fn goes_on(cave: Cave, eel: Eel, before: Place, after: Place) -> Bool {
   }
 }
 
+// An echo goes on through water, and only turns back at rock or at the edge of the grid.
 pub spec fn flies(cave: Cave, from: Square, direction: Direction, after: Place) -> Bool {
   match after {
     :echo(square, heading) if heading == direction =>
       from.toward(direction) == square and cave.is_water(square)
-    :echo(square, heading) => square == from and heading == direction.reversed()
+    :echo(square, heading) => square == from
+      and heading == direction.reversed()
+      and (if from.toward(direction) is some(ahead) { cave.is_rock(ahead) })
     :heard | :jarring => from.toward(direction) == cave.turtle
     :bead(_) => false
   }
@@ -214,4 +220,33 @@ spec fn keeps_order(before: Notes, after: Notes, first: Note, second: Note) -> B
   if not is_ahead(before[first], before[second]) { return true }
   second_leaves = before[second] is :bead(_) and after[second] is not :bead(_)
   not second_leaves and (after[first] is not :bead(_) or is_ahead(after[first], after[second]))
+}
+
+// A note that reaches the turtle is heard if it's that note's turn, and otherwise jars.
+spec fn is_judged_fairly(before: Notes, after: Notes, note: Note) -> Bool {
+  if before[note] is :heard | :jarring or after[note] is not :heard | :jarring { return true }
+  (after[note] is :heard) == every earlier in 0..note { before[earlier] is :heard }
+}
+
+// A note that's swallowed is due out in eight beats, or else on the beat after another note. Those
+// that are swallowed together line up in the tune's order.
+spec fn joins_queue(before: Notes, after: Notes, note: Note) -> Bool {
+  (:echo(_, _), :bead(wait)) = (before[note], after[note]) else return true
+  (wait == 8 or any place in after { place is :bead(sooner) and sooner + 1 == wait })
+    and every later in note + 1..tune_size {
+      if before[later] is :echo(_, _) { is_ahead(after[note], after[later]) }
+    }
+}
+
+// The claims on `Game.play` leave nothing open: no other places for the notes would meet them.
+pub proof fn beat_has_one_outcome(cave: Cave, game: Game, move: Move, next: Game, other: Game) {
+  require game.after(cave, move) == next
+  require every note in 0..tune_size {
+    goes_on(cave, next.eel, game.notes[note], other.notes[note])
+      and is_judged_fairly(game.notes, other.notes, note)
+      and joins_queue(game.notes, other.notes, note)
+      and every second in 0..tune_size { keeps_order(game.notes, other.notes, note, second) }
+  }
+
+  claim every note in 0..tune_size { other.notes[note] == next.notes[note] }
 }
