@@ -2,7 +2,7 @@
 //
 // The search is breadth first, within a budget of beats. It drops each position that plainly can't
 // be finished in the beats that are left, which leaves about one in a few hundred.
-part proofs/solver
+part proofs/solver, proofs/ties
 
 import ./cave { Cave }
 import ./eel { Eel }
@@ -23,9 +23,37 @@ pub spec fn is_shortest_ending(cave: Cave, game: Game, moves: [Move]) -> Bool {
   }
 }
 
+// Whether no ending of the same length comes before these moves.
+pub spec fn wins_ties(cave: Cave, game: Game, moves: [Move]) -> Bool {
+  every other: List<Move> {
+    if game.is_won_by(cave, other) and other.size == moves.size { comes_no_later(moves, other) }
+  }
+}
+
+// Compares lists of moves as a dictionary does words.
+pub spec fn comes_no_later(moves: [Move], other: [Move]) -> Bool {
+  decreases moves.size
+
+  if moves.size == 0 or other.size == 0 { return moves.size == 0 }
+  if moves[0] != other[0] { return rank(moves[0]) < rank(other[0]) }
+  comes_no_later(moves[1..], other[1..])
+}
+
+// This doesn't use the order of Move's rows, so that a change to that is caught.
+pub spec fn rank(move: Move) -> Int {
+  match move {
+    :still => 0
+    :up => 1
+    :down => 2
+    :left => 3
+    :right => 4
+  }
+}
+
 // Returns none if the game can't be won any more.
 pub fn shortest_ending(cave: Cave, game: Game) -> List<Move>? {
   claim if result is some(moves) { is_shortest_ending(cave, game, moves) }
+  claim if result is some(moves) { wins_ties(cave, game, moves) }
   claim if result is none {
     every moves: List<Move> { not game.is_won_by(cave, moves) }
   }
@@ -44,6 +72,7 @@ pub fn shortest_ending(cave: Cave, game: Game) -> List<Move>? {
 // Looks for the shortest ending, if that has at most `budget` moves.
 pub fn search(cave: Cave, start: Game, budget: Size) -> Outcome {
   claim if result is :found(moves) { is_shortest_ending(cave, start, moves) }
+  claim if result is :found(moves) { moves.size <= budget and wins_ties(cave, start, moves) }
   claim if result is :hopeless {
     every moves: List<Move> { not start.is_won_by(cave, moves) }
   }
@@ -62,6 +91,7 @@ pub fn search(cave: Cave, start: Game, budget: Size) -> Outcome {
     invariant visits[0].game == start and is_tree(cave, visits)
     invariant is_queue(visits, done, budget) and is_index(index_of, visits)
     invariant every at in 0..done { is_expanded(cave, visits, index_of, at, budget, dropped_any) }
+    invariant is_in_order(visits, done, 0)
 
     visit = visits[done]
     if visit.game.mood() == :asleep {
@@ -69,6 +99,14 @@ pub fn search(cave: Cave, start: Game, budget: Size) -> Outcome {
         if start.is_won_by(cave, moves) { visit.depth <= moves.size }
       } by {
         no_shortcut(cave, visits, index_of, done, budget, dropped_any, 0, moves)
+      }
+
+      prove every moves: List<Move> {
+        if start.is_won_by(cave, moves) and moves.size == visit.depth {
+          comes_no_later(route(visits, done, []), moves)
+        }
+      } by {
+        no_earlier_ending(cave, visits, index_of, done, budget, dropped_any, 0, moves)
       }
 
       return :found(moves_to(cave, visits, done))
@@ -79,8 +117,9 @@ pub fn search(cave: Cave, start: Game, budget: Size) -> Outcome {
       invariant visits[0].game == start and is_tree(cave, visits)
       invariant is_queue(visits, done, budget) and is_index(index_of, visits)
       invariant every at in 0..done { is_expanded(cave, visits, index_of, at, budget, dropped_any) }
+      invariant is_in_order(visits, done, tried)
       invariant every each in 0..tried {
-        is_followed(cave, visits, index_of, visit, Move.all[each], budget, dropped_any)
+        is_followed(cave, visits, index_of, done, Move.all[each], budget, dropped_any)
       }
 
       next = visit.game.after(cave, move) else continue
@@ -109,10 +148,12 @@ fn moves_to(cave: Cave, visits: [Visit], last: Size) -> List<Move> {
     and last < visits.size
     and visits[last].game.mood() == :asleep
   claim visits[0].game.is_won_by(cave, result) and result.size == visits[last].depth
+  claim result == route(visits, last, [])
 
   var moves = List<Move>(), at = last
   while at > 0 {
     invariant at < visits.size and visits[at].game.is_won_by(cave, moves)
+    invariant route(visits, at, moves) == route(visits, last, [])
 
     moves.insert(0, visits[at].move)
     at = visits[at].parent

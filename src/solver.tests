@@ -1,17 +1,26 @@
 import random
 import ./sketches { cave_in, game_in, moves_in, played, random_game }
 
-// Tries every move from every position, and drops nothing.
-fn plain_shortest(cave: Cave, start: Game, limit: Int) -> Int? {
-  var games = Set.of([start])
-  for beats in 0..=limit {
-    if games.any(game => game.mood() == :asleep) { return beats }
-    var later = Set<Game>()
-    for game in games {
-      later.extend(Move.all.filter_map(move => game.after(cave, move)))
+const preferred: List<Move> = [:still, :up, :down, :left, :right]
+
+// Tries every move from every position, and drops nothing. A route is a list of indexes into
+// `preferred`, and routes are compared outright, so the order that they're tried in doesn't matter.
+fn plain_shortest(cave: Cave, start: Game, limit: Int) -> List<Move>? {
+  var routes = Map.of_pairs([(start, List<Int>())])
+  for _ in 0..=limit {
+    wins = routes.keys().filter(game => game.mood() == :asleep).map(game => routes[game])
+    if wins.sorted().first() is some(route) { return route.map(index => preferred[index]) }
+
+    var later = Map<Game, List<Int>>()
+    for game, route in routes {
+      for index, move in preferred {
+        next = game.after(cave, move) else continue
+        longer = route + [index]
+        if not later.has(next) or longer < later[next] { later[next] = longer }
+      }
     }
 
-    games = later
+    routes = later
   }
 
   none
@@ -34,7 +43,7 @@ test "a note that's early is held back inside the eel" {
   game = game_in(sketch, [:left, :left, :left])
   ending = shortest_ending(cave_in(sketch), game) else panic("no ending")
   expect played(cave_in(sketch), game, ending).mood() == :asleep
-  expect ending.size >= 9 and plain_shortest(cave_in(sketch), game, 12) == ending.size
+  expect ending.size >= 9 and plain_shortest(cave_in(sketch), game, 12) == ending
 }
 
 test "a game that's won needs no moves" {
@@ -65,6 +74,6 @@ test "the search agrees with one that drops nothing" (seed: u64) {
   }
 
   outcome = search(room, game, 7)
-  expect plain_shortest(room, game, 7) == if outcome is :found(moves) { moves.size } else { none }
+  expect plain_shortest(room, game, 7) == if outcome is :found(moves) { moves } else { none }
   if outcome is :found(moves) { expect played(room, game, moves).mood() == :asleep }
 }

@@ -30,14 +30,18 @@ spec fn is_followed(
   cave: Cave,
   visits: [Visit],
   index_of: Map<Game, Size>,
-  visit: Visit,
+  from: Int,
   move: Move,
   budget: Int,
   dropped_any: Bool,
 ) -> Bool {
+  visit = visits.get(from) else return false
   next = visit.game.after(cave, move) else return true
   (dropped_any and visit.depth + 1 + beats_needed(cave, next) > budget)
-    or (index_of.get(next) is some(at) and at < visits.size and visits[at].depth <= visit.depth + 1)
+    or (index_of.get(next) is some(at)
+      and at < visits.size
+      and visits[at].depth <= visit.depth + 1
+      and (at == 0 or is_found_before(visits[at], from, rank(move) + 1)))
 }
 
 spec fn is_expanded(
@@ -49,7 +53,7 @@ spec fn is_expanded(
   dropped_any: Bool,
 ) -> Bool {
   0 <= at < visits.size and visits[at].game.mood() != :asleep and every move: Move {
-    is_followed(cave, visits, index_of, visits[at], move, budget, dropped_any)
+    is_followed(cave, visits, index_of, at, move, budget, dropped_any)
   }
 }
 
