@@ -22,5 +22,5 @@ The spec leaves these open. Each has the answer that the program gives today.
 - Moves may be in capitals, and spaces between them are ignored.
 - A move that isn't allowed, or that comes after the game has ended, is refused. No slate is written then, nor when the solver finds no ending.
 - The solver's ending is the shortest from where the player stopped. Of equally short ones, it takes the one that comes first in the order still, up, down, left, right.
-- In each cave, note 2 or 3 starts in line with the turtle, at least three beats away, and note 1 doesn't. The water has no dead ends.
+- In each cave, note 2 or 3 starts in line with the turtle, at least three beats away, and the other two notes don't. In line means bouncing along the turtle's row, with no rock between them. The others may cross that row. The water has no dead ends.
 - The first panel shows the start, so a game of n beats has n + 1 panels.

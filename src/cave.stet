@@ -96,9 +96,17 @@ pub fn Cave.is_in_line(self, square: Square, direction: Direction) -> Bool {
 }
 
 pub fn Cave.water_squares(self) -> List<Square> {
+  claim every square: Square { result.has(square) == @is_water(square) }
+
   var squares = List<Square>()
   for y in 0..height {
+    invariant every each: Square { squares.has(each) == (@is_water(each) and each.y < y) }
+
     for x in 0..width {
+      invariant every each: Square {
+        squares.has(each) == (@is_water(each) and (each.y < y or (each.y == y and each.x < x)))
+      }
+
       square = Square { x: u8(x), y: u8(y) }
       if @is_water(square) { squares.push(square) }
     }

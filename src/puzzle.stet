@@ -4,7 +4,7 @@
 import random { Rng }
 import ./cave { Cave, Direction, Square }
 import ./eel { Eel }
-import ./rules { Game, Move }
+import ./rules { Game, Move, Place }
 import ./solver
 
 // A cave's shortest solution is long enough to need a plan, and short enough to take in at a
@@ -22,6 +22,50 @@ pub type Puzzle {
 }
   // Every cave can be solved.
   claim solver.is_shortest_ending(@cave, @start, @solution)
+  claim 14 <= @solution.size <= 19
+
+  claim has_no_dead_end(@cave)
+  claim every square in @start.eel.body { @cave.is_water(square) }
+
+  // Left alone, note 2 or 3 would reach the turtle, and the other two notes wouldn't.
+  claim is_stray(@cave, @start.notes[0])
+  claim (is_on_course(@cave, @start.notes[1]) and is_stray(@cave, @start.notes[2]))
+    or (is_stray(@cave, @start.notes[1]) and is_on_course(@cave, @start.notes[2]))
+
+// Each square of water has water on two sides or more.
+spec fn has_no_dead_end(room: Cave) -> Bool {
+  every square: Square {
+    if room.is_water(square) { has_two_exits(room, square) }
+  }
+}
+
+spec fn has_two_exits(room: Cave, square: Square) -> Bool {
+  [Direction.up, :down, :left, :right].count(side => room.water_toward(square, side) is not none)
+    >= 2
+}
+
+// An echo that bounces along the turtle's row, at least three squares from it.
+spec fn is_on_course(room: Cave, place: Place) -> Bool {
+  place is :echo(square, :left | :right)
+    and is_in_lane(room, square)
+    and (Int(square.x) - Int(room.turtle.x)).abs() >= 3
+}
+
+// Whether this square is in the turtle's row, with only water from it to the turtle.
+spec fn is_in_lane(room: Cave, square: Square) -> Bool {
+  square.y == room.turtle.y and room.is_water(square) and every x in 0..cave.width {
+    if square.x < x < room.turtle.x or room.turtle.x < x < square.x { room.flooded[square.y][x] }
+  }
+}
+
+// An echo in the water, that bounces along a row or a column which the turtle isn't in.
+spec fn is_stray(room: Cave, place: Place) -> Bool {
+  match place {
+    :echo(square, :left | :right) => room.is_water(square) and square.y != room.turtle.y
+    :echo(square, :up | :down) => room.is_water(square) and square.x != room.turtle.x
+    else => false
+  }
+}
 
 pub fn from_seed(seed: Int) -> Puzzle {
   var rng = random.new(seed)
@@ -38,6 +82,9 @@ pub fn from_seed(seed: Int) -> Puzzle {
 // Returns a cave with the turtle in a nook of one side wall, and the squares that lead to that
 // nook.
 fn draw_cave(edit rng: Rng) -> (Cave, List<Square>)? {
+  claim if result is some((drawn, _)) { has_no_dead_end(drawn) }
+  claim if result is some((drawn, squares)) { is_lane(drawn, squares) }
+
   is_on_left = rng.below(2) == 0
   turtle = Square { x: if is_on_left { 0 } else { cave.width - 1 }, y: u8(rng.below(cave.height)) }
   var room = Cave { flooded: [[false; cave.width]; cave.height], turtle }
@@ -47,6 +94,11 @@ fn draw_cave(edit rng: Rng) -> (Cave, List<Square>)? {
 
   var lane = List<Square>(), end = turtle
   while room.water_toward(end, if is_on_left { :right } else { :left }) is some(next) {
+    invariant is_lane(room, lane)
+    invariant end.y == turtle.y
+      and end.x == if is_on_left { lane.size } else { turtle.x - lane.size }
+    invariant end == turtle or is_in_lane(room, end)
+
     lane.push(next)
     end = next
   }
@@ -54,21 +106,32 @@ fn draw_cave(edit rng: Rng) -> (Cave, List<Square>)? {
   if lane.size >= shortest_lane and is_roomy(room) { (room, lane) } else { none }
 }
 
+// The squares of a lane are in order, starting next to the turtle.
+spec fn is_lane(room: Cave, lane: [Square]) -> Bool {
+  every at, square in lane {
+    is_in_lane(room, square) and (Int(square.x) - Int(room.turtle.x)).abs() == at + 1
+  }
+}
+
 // The eel can't back up, so the water has to be in one piece, with no dead ends. Some rock has to
 // jut into it, or all caves would look alike.
 fn is_roomy(room: Cave) -> Bool {
+  claim if result { has_no_dead_end(room) }
+
   water = room.water_squares()
   if not (22 <= water.size <= 26) { return false }
 
   var reached: List<Square> = [water[0]], done = 0
   while done < reached.size {
+    invariant done <= reached.size and every at in 0..done { has_two_exits(room, reached[at]) }
+
     exits = Direction.all.filter_map(direction => room.water_toward(reached[done], direction))
     if exits.size < 2 { return false }
     for next in exits { reached.push_unique(next) }
     done += 1
   }
 
-  reached.size == water.size
+  water.all(square => reached.has(square))
 }
 
 // A later note starts in the turtle's lane and the first note doesn't, so lying still never wins.
@@ -85,6 +148,10 @@ fn draw_game(edit rng: Rng, room: Cave, lane: [Square]) -> Game? {
 }
 
 fn draw_eel(edit rng: Rng, room: Cave) -> Eel? {
+  claim if result is some(swimmer) {
+    every square in swimmer.body { room.is_water(square) }
+  }
+
   var body = [pick(edit rng, room.water_squares()); eel.length]
   for at in 1..eel.length {
     body[at] = try room.water_toward(body[at - 1], pick(edit rng, Direction.all))

@@ -9,6 +9,21 @@ test "every seed gives a cave that its solution wins" (seed: Int) {
   // The eel and the echoes start in the water.
   expect puzzle.start.eel.body.all(square => puzzle.cave.is_water(square))
   expect puzzle.start.notes.all(place => place is :echo(square, _) and puzzle.cave.is_water(square))
+
+  expect_free_to_roam(puzzle.cave, puzzle.start.eel)
+}
+
+// However the eel glides it's never stuck, and it can get its mouth to all of the water.
+fn expect_free_to_roam(room: Cave, start: Eel) {
+  var seen = Set.of([start]), waiting: List<Eel> = [start]
+  while waiting.pop() is some(swimmer) {
+    glides = Direction.all.filter_map(side => swimmer.glide(room, side) catch _ { none })
+    expect not glides.is_empty()
+    waiting.extend(glides.filter(next => not seen.has(next)))
+    seen.extend(glides)
+  }
+
+  expect Set.of(seen.map(swimmer => swimmer.mouth())) == Set.of(room.water_squares())
 }
 
 test "seeds give different caves" {
