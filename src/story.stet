@@ -27,6 +27,11 @@ pub fn BadMove.message(self) -> Text {
 
 // Plays moves as a player writes them, such as "rr.U d". Spaces and case don't matter.
 pub fn replay(take puzzle: Puzzle, letters: Str) -> Story {
+  claim if succeeds { result.puzzle == old puzzle }
+  claim if succeeds {
+    every beat in result.beats { beat.hand == :player }
+  }
+
   var story = Story { puzzle }
   for letter in letters.chars {
     if letter.is_space() { continue }
@@ -67,16 +72,30 @@ pub fn Story.finish(edit self) -> Bool {
     }
   }
 
+  // The beats that it adds are marked as the solver's, and are just the ending that it chose.
+  claim @puzzle == old @puzzle and (result or @beats == old @beats)
+  claim if solver.shortest_ending(old @puzzle.cave, (old self).latest()) is some(chosen) {
+    is_played_by_solver(@beats, (old @beats).size, chosen)
+  }
+
   ending = solver.shortest_ending(@puzzle.cave, @latest()) else return false
   for done, move in ending {
     invariant @puzzle == old @puzzle and @latest().is_won_by(@puzzle.cave, ending[done..])
     invariant (old @beats).is_prefix_of(@beats) and @beats.size == (old @beats).size + done
+    invariant is_played_by_solver(@beats, (old @beats).size, ending[..done])
 
     prove ending[done..][1..] == ending[done + 1..]
     @play(:solver, move) catch _ { panic("the solver's moves are allowed") }
   }
 
   true
+}
+
+// Whether the beats from this index on are the solver's, and have these moves.
+pub spec fn is_played_by_solver(beats: [Beat], from: Size, moves: [Move]) -> Bool {
+  beats.size == from + moves.size and every at, move in moves {
+    beats[from + at].hand == :solver and beats[from + at].move == move
+  }
 }
 
 // Returns the most moves, from the start, after which the game could still be won.
