@@ -1,12 +1,26 @@
 import ./puzzle
 import ./rules { Game }
+import ./svg { Element }
 
-fn panels_of(seed: Int, story: Story) -> List<Text> {
+fn file_of(seed: Int, story: Story) -> Text {
   var file = List<u8>()
   draw(seed, story, piece => file.extend(piece))
-  svg = file.into_text() else panic("not UTF-8")
-  expect not svg.contains("NaN")
-  svg.split_text("<g class='panel'").list()[1..].map(each => copy each)
+  file.into_text() else panic("not UTF-8")
+}
+
+fn panels_in(slate: Element) -> List<Element> { slate.select(each => each.get("class") == "panel") }
+
+// Returns the source of each panel, once it has checked that each shows its beat's position.
+fn panels_of(seed: Int, story: Story) -> List<Text> {
+  file = file_of(seed, story)
+  expect not file.contains("NaN")
+
+  drawings = panels_in(svg.parse(file))
+  games = [story.puzzle.start] + story.beats.map(beat => beat.game)
+  panel.expect_walls(drawings[0], story.puzzle.cave)
+  for at, game in games { panel.expect_position(drawings[at], story.puzzle.cave, game) }
+
+  file.split_text("<g class='panel'").list()[1..].map(each => copy each)
 }
 
 const colors: List<Text> = ["#ff9fbd", "#8ad4ff", "#a4eb9b"]

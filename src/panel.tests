@@ -1,0 +1,139 @@
+// Looks at a panel as a player would, by where its chalk lands. It uses none of the drawing's own
+// geometry.
+import random
+import ./cave { Direction, Square }
+import ./eel { Eel }
+import ./rules { Mood, Move }
+import ./sketches { at, cave_in, random_game }
+import ./svg { Element, Frame, Spot }
+
+// Where a panel's cave is on the page.
+data Grid { frame: Frame }
+
+// Both numbers count squares from the middle of the top left one.
+fn Grid.spot(self, x: F64, y: F64) -> Spot { @frame.spot(40.0 * x + 20.0, 40.0 * y + 20.0) }
+
+fn Grid.middle(self, square: Square) -> Spot { @spot(F64(square.x), F64(square.y)) }
+
+// The spot that's this share of the way from the middle of one square to that of another.
+fn Grid.between(self, from: Square, to: Square, share: F64) -> Spot {
+  rest = 1.0 - share
+  @spot(rest * F64(from.x) + share * F64(to.x), rest * F64(from.y) + share * F64(to.y))
+}
+
+// The distance between two spots, in squares.
+fn Grid.gap(self, from: Spot, to: Spot) -> F64 { from.distance_to(to) / (40.0 * @frame.across.x) }
+
+fn Grid.square_under(self, spot: Spot) -> Square? {
+  x = (spot.x - @frame.origin.x) / (40.0 * @frame.across.x)
+  y = (spot.y - @frame.origin.y) / (40.0 * @frame.down.y)
+  cave.square_at(try x.floor().to_int(), try y.floor().to_int())
+}
+
+pub fn walls_in(drawing: Element) -> Element { drawing.only(each => each.get("id") == "walls") }
+
+// Checks that a wall runs along each edge between rock and the open, and along no other.
+pub fn expect_walls(drawing: Element, room: Cave) {
+  walls = walls_in(drawing)
+  grid = Grid { frame: walls.frame }
+  [outline, hatching, dots] = walls.children else panic("the walls have three parts")
+  open = room.water_squares() + [room.turtle]
+
+  var strokes = outline.strokes()
+  for square in open {
+    for side in Direction.all {
+      if square.toward(side) is some(next) and open.has(next) { continue }
+      wall = strokes.find_where(stroke => grid.is_along(stroke, square, side))
+      _ = strokes.remove(wall else panic("a wall is missing"))
+    }
+  }
+
+  expect strokes.is_empty()
+  expect dots.strokes().filter_map(dot => grid.square_under(dot[0])) == room.water_squares()
+  expect not hatching.spots()
+    .any(spot => grid.square_under(spot) is some(under) and open.has(under))
+}
+
+// Whether a stroke goes from one corner of this side of a square to the other, and stays near it.
+fn Grid.is_along(self, stroke: [Spot], square: Square, side: Direction) -> Bool {
+  (dx, dy) = (F64(side.dx) / 2.0, F64(side.dy) / 2.0)
+  (x, y) = (F64(square.x) + dx, F64(square.y) + dy)
+  (from, to) = (@spot(x - dy, y - dx), @spot(x + dy, y + dx))
+  [from, to].all(corner => stroke.any(spot => @gap(spot, corner) < 0.01))
+    and stroke.all(spot => @gap(from, spot) + @gap(spot, to) < 1.03)
+}
+
+// Checks all that changes from one beat to the next.
+pub fn expect_position(drawing: Element, room: Cave, game: Game) {
+  grid = Grid { frame: walls_in(drawing).frame }
+  expect_turtle(drawing, grid, room.turtle, game.mood())
+  expect_eel(drawing, grid, game.eel)
+}
+
+fn expect_turtle(drawing: Element, grid: Grid, square: Square, mood: Mood) {
+  turtle = drawing.only(each => each.get("class").starts_with("turtle"))
+  shell = turtle.children[0].spots()
+  expect shell.size > 1 and shell.all(spot => grid.square_under(spot) == square)
+
+  // It faces away from its wall, lays its head down to sleep, and stares when it's startled.
+  face = turtle.only(each => each.name == "ellipse")
+  head = face.center()
+  middle = grid.middle(square)
+  expect grid.square_under(head) == square and (head.x > middle.x) == (square.x == 0)
+  expect (head.y > middle.y) == (mood == :asleep)
+  expect turtle.children.any(each => each.name == "circle") == (mood == :startled)
+}
+
+fn expect_eel(drawing: Element, grid: Grid, swimmer: Eel) {
+  body = swimmer.body
+  [mouth, neck, belly, tail] = body
+  outline = drawing.only(each => each.get("class") == "eel").spots()
+  expect outline.all(spot => grid.square_under(spot) is some(under) and body.has(under))
+  expect body.all(square => svg.encloses(outline, grid.middle(square)))
+  for index in 1..body.size {
+    expect svg.encloses(outline, grid.between(body[index - 1], body[index], 0.5))
+  }
+
+  // The mouth's end has two eyes and open jaws.
+  eyes = drawing.only(each => each.get("stroke-width") == "5").strokes()
+  expect eyes.size == 2 and eyes.all(eye => grid.square_under(eye[0]) == mouth)
+  expect not svg.encloses(outline, grid.between(neck, mouth, 1.25))
+
+  // The tail comes to a point, on the side that a note would leave by.
+  expect outline.any(spot => grid.gap(spot, grid.between(belly, tail, 1.5)) < 0.05)
+}
+
+fn expect_drawn_truly(edit rng: Rng, room: Cave, game: Game) {
+  walls = shared_walls(edit rng, room)
+  drawing = draw(edit rng, room, game, "")
+  file = svg.parse("<svg><defs>{walls.xml()}</defs>{drawing.xml()}</svg>")
+  expect_walls(file.children[1], room)
+  expect_position(file.children[1], room, game)
+}
+
+test "an eel of any shape is drawn truly, from swallowing three notes to humming them out" {
+  turns = [each(Direction.all), each(Direction.all), each(Direction.all)]
+  var body = [at(3, 2 - turns[0].dy); 4], rng = random.new(0)
+  for index, turn in turns {
+    body[index + 1] = body[index].toward(turn) else panic("off the grid")
+  }
+
+  swimmer = eel.lying_on(body) else return
+
+  room = cave_in("T......\n.......\n.......\n.......\n.......")
+  var game = Game.new(swimmer, [(body[0], Direction.up); 3])
+  for _ in 0..12 {
+    expect_drawn_truly(edit rng, room, game)
+    game = game.after(room, :still) else return
+  }
+}
+
+test "the positions of random games are drawn truly" (seed: u64) {
+  var rng = random.new(seed)
+  (room, start) = random_game(edit rng)
+  var game = start
+  for _ in 0..20 {
+    game = game.after(room, Move.all[rng.below(Move.all.size)]) else continue
+    expect_drawn_truly(edit rng, room, game)
+  }
+}
