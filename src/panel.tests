@@ -68,6 +68,7 @@ pub fn expect_position(drawing: Element, room: Cave, game: Game) {
   grid = Grid { frame: walls_in(drawing).frame }
   expect_turtle(drawing, grid, room.turtle, game.mood())
   expect_eel(drawing, grid, game.eel)
+  expect_notes(drawing, grid, game)
 }
 
 fn expect_turtle(drawing: Element, grid: Grid, square: Square, mood: Mood) {
@@ -101,6 +102,91 @@ fn expect_eel(drawing: Element, grid: Grid, swimmer: Eel) {
 
   // The tail comes to a point, on the side that a note would leave by.
   expect outline.any(spot => grid.gap(spot, grid.between(belly, tail, 1.5)) < 0.05)
+}
+
+const eel_and_notes: List<Text> = ["eel", "echo", "bead", "heard", "jarring"]
+
+fn expect_notes(drawing: Element, grid: Grid, game: Game) {
+  // The eel is opaque, so it would hide any note that was drawn before it.
+  layers = drawing.select(each => eel_and_notes.has(each.get("class")))
+  expect layers.size == 4 and layers[0].get("class") == "eel"
+
+  marks = layers[1..]
+  for note, place in game.notes {
+    mark = marks[note]
+    match place {
+      :echo(square, direction) => expect_echo(mark, grid, square, direction)
+      :bead(wait) => expect_bead(mark, grid, game.eel, wait)
+      :heard | :jarring => expect_quaver(mark, grid, is_crossed_out: place is :jarring)
+    }
+
+    if place is :echo(_, _) | :bead(_) { expect_number(mark, grid, note) }
+
+    // Notes may overlap, but never so far that one is hidden.
+    for other in marks[..note] {
+      expect grid.gap(mark.frame.origin, other.frame.origin) > 0.15
+    }
+  }
+}
+
+fn disc_of(mark: Element) -> Element { mark.only(each => each.name == "circle") }
+
+// A ring on its square, with ripples on the side that it's flying toward.
+fn expect_echo(mark: Element, grid: Grid, square: Square, direction: Direction) {
+  ring = disc_of(mark)
+  center = ring.center()
+  expect grid.square_under(center) == square and ring.get("fill") == chalk.slate
+
+  ripples = mark.children[1].spots()
+  expect not ripples.is_empty()
+  for spot in ripples {
+    ahead = (spot.x - center.x) * F64(direction.dx) + (spot.y - center.y) * F64(direction.dy)
+    expect ahead > 0.8 * spot.distance_to(center)
+  }
+}
+
+// A bead spends a beat in the front half of each square of the eel, and a beat in the back half.
+fn expect_bead(mark: Element, grid: Grid, swimmer: Eel, wait: Int) {
+  [mouth, neck, belly, tail] = swimmer.body
+  expected = match wait {
+    10 => grid.between(neck, mouth, 1.85)  // These two are queuing in front of the jaws.
+    9 => grid.between(neck, mouth, 1.55)
+    8 => grid.between(neck, mouth, 1.25)
+    7 => grid.between(mouth, neck, 0.25)
+    6 => grid.between(mouth, neck, 0.75)
+    5 => grid.between(neck, belly, 0.25)
+    4 => grid.between(neck, belly, 0.75)
+    3 => grid.between(belly, tail, 0.25)
+    2 => grid.between(belly, tail, 0.75)
+    1 => grid.between(belly, tail, 1.25)
+    else => panic("no note waits so long")
+  }
+
+  disc = disc_of(mark)
+  expect grid.gap(disc.center(), expected) < 0.05 and disc.get("fill") != chalk.slate
+}
+
+// A note that has reached the turtle is written above the cave, and not in it.
+fn expect_quaver(mark: Element, grid: Grid, is_crossed_out: Bool) {
+  expect mark.spots().all(spot => spot.y < grid.frame.origin.y)
+  expect mark.children.any(each => each.strokes().size == 2) == is_crossed_out
+}
+
+// The strokes of 1, 2 and 3. A player sees these, and not the label that goes with them.
+const numerals: List<Text> = [
+  "M1 -11L5 -15V0",
+  "M0 -12C3 -18 12 -14 6 -7L0 0H9",
+  "M1 -13C7 -18 12 -10 4 -8C13 -7 7 4 0 -2",
+]
+
+fn expect_number(mark: Element, grid: Grid, note: Int) {
+  number = mark.only(each => each.get("aria-label") != "")
+  numeral = number.only(each => each.name == "path")
+  expect number.get("aria-label") == "{note + 1}" and numeral.get("d") == numerals[note]
+
+  disc = disc_of(mark)
+  expect numeral.spots().all(spot => grid.gap(spot, disc.center()) < disc.number("r") / 40.0)
+  expect numeral.get("stroke") != disc.get("fill")
 }
 
 fn expect_drawn_truly(edit rng: Rng, room: Cave, game: Game) {
