@@ -92,3 +92,60 @@ test "a bead creeps from the mouth to the tail at half a square a beat" {
   expect panels[8].contains("bead' transform='translate(50.0 60.0)'")
   expect panels[8].contains("bead' transform='translate(70.0 60.0)'")
 }
+
+// The smallest upright box around some chalk.
+data Bounds { left: F64, top: F64, right: F64, bottom: F64 }
+
+fn bounds_of(drawing: Element) -> Bounds {
+  spots = drawing.spots()
+  xs = spots.map(spot => spot.x).sorted_by(x => x)
+  ys = spots.map(spot => spot.y).sorted_by(y => y)
+  Bounds { left: xs[0], top: ys[0], right: xs[xs.size - 1], bottom: ys[ys.size - 1] }
+}
+
+// Whether a reader meets this one first: it's above the other, or to its left in the same row.
+fn Bounds.is_before(self, other: Bounds) -> Bool {
+  @bottom < other.top or (@right < other.left and @top < other.bottom)
+}
+
+fn is_chalked(element: Element) -> Bool { element.get("filter") == "url(#chalk)" }
+
+test "the heading and the panels are in reading order, apart, and all on the slate" {
+  // The layout changes at 2, 5 and 10 panels.
+  beats = each(0..18)
+  game = story.replay(puzzle.from_seed(1), ("dr" + ".".repeat(16))[..beats])
+  page = svg.parse(file_of(Int.min_value(), game))
+  board = page.only(each => each.name == "rect" and each.get("fill") == chalk.slate)
+  (left, top) = (board.number("x"), board.number("y"))
+  (right, bottom) = (left + board.number("width"), top + board.number("height"))
+  expect page.get("viewBox") == "0 0 {page.get("width")} {page.get("height")}"
+  expect 0.0 < left
+    and 0.0 < top
+    and right < page.number("width")
+    and bottom < page.number("height")
+
+  boxes = page.select(is_chalked).map(bounds_of)
+  expect boxes.size == beats + 2
+  for at, box in boxes {
+    expect left < box.left and box.right < right and top < box.top and box.bottom < bottom
+    expect boxes[..at].all(earlier => earlier.is_before(box))
+  }
+}
+
+test "the player's eel and walls are in white chalk, and the solver's in yellow" {
+  var game = story.replay(puzzle.from_seed(3), "ld")
+  expect game.finish()
+  for beat, drawing in panels_in(svg.parse(file_of(3, game))) {
+    swimmer = drawing.only(each => each.get("class") == "eel")
+    for figure in [swimmer, panel.walls_in(drawing).children[0]] {
+      expect figure.get("stroke") == "currentColor"
+      expect figure.get("color") == if beat <= 2 { "#f1f0e6" } else { "#ffdf5e" }
+    }
+  }
+}
+
+test "the heading names the cave, and says how the game stands" {
+  game = story.replay(puzzle.from_seed(-1), "..")
+  lines = svg.parse(file_of(-1, game)).select(is_chalked)[0].children
+  expect lines[1].get("aria-label") == "cave -1" and lines[2].get("aria-label") == game.verdict()
+}
