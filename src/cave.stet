@@ -100,8 +100,6 @@ pub fn Cave.water_squares(self) -> List<Square> {
 
   var squares = List<Square>()
   for y in 0..height {
-    invariant every each: Square { squares.has(each) == (@is_water(each) and each.y < y) }
-
     for x in 0..width {
       invariant every each: Square {
         squares.has(each) == (@is_water(each) and (each.y < y or (each.y == y and each.x < x)))

@@ -94,7 +94,6 @@ fn draw_cave(edit rng: Rng) -> (Cave, List<Square>)? {
 
   var lane = List<Square>(), end = turtle
   while room.water_toward(end, if is_on_left { :right } else { :left }) is some(next) {
-    invariant is_lane(room, lane)
     invariant end.y == turtle.y
       and end.x == if is_on_left { lane.size } else { turtle.x - lane.size }
     invariant end == turtle or is_in_lane(room, end)

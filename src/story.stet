@@ -81,10 +81,7 @@ pub fn Story.finish(edit self) -> Bool {
   ending = solver.shortest_ending(@puzzle.cave, @latest()) else return false
   for done, move in ending {
     invariant @puzzle == old @puzzle and @latest().is_won_by(@puzzle.cave, ending[done..])
-    invariant (old @beats).is_prefix_of(@beats) and @beats.size == (old @beats).size + done
-    invariant is_played_by_solver(@beats, (old @beats).size, ending[..done])
 
-    prove ending[done..][1..] == ending[done + 1..]
     @play(:solver, move) catch _ { panic("the solver's moves are allowed") }
   }
 

@@ -58,8 +58,6 @@ proof fn routes_are_in_order(
 
   if at > 0 {
     (one, other) = (visits[at], visits[later])
-    prove ([one.move] + rest)[1..] == rest
-    prove ([other.move] + later_rest)[1..] == later_rest
     routes_are_in_order(
       cave,
       visits,
@@ -97,14 +95,15 @@ proof fn no_earlier_ending(
   } else if visits[from].game.after(cave, moves[0]) is some(next) {
     rest = moves[1..]
     bound_is_safe(cave, next, rest)
-    prove from < done
     prove is_followed(cave, visits, index_of, from, moves[0], budget, dropped_any)
     if index_of.get(next) is some(at) {
+      // The search reached `next` no sooner than these moves do, or there'd be a shorter ending.
       no_shortcut(cave, visits, index_of, done, budget, dropped_any, at, rest)
       prove visits[at].depth == visits[from].depth + 1
+
+      // So its route there, and then the rest, is an ending as long as this one and no later.
       no_earlier_ending(cave, visits, index_of, done, budget, dropped_any, at, rest)
       order_is_reflexive(rest)
-      prove ([visits[at].move] + rest)[1..] == rest
       routes_are_in_order(
         cave,
         visits,
