@@ -133,8 +133,8 @@ fn is_roomy(room: Cave) -> Bool {
   water.all(square => reached.has(square))
 }
 
-// A later note starts in the turtle's lane and the first note doesn't, so lying still never wins.
-// It's at least three beats from the turtle, to give the player a moment.
+// A later note starts in the turtle's lane and the first note doesn't, so the tune needs the eel.
+// That note is at least three beats from the turtle, to give the player a moment.
 fn draw_game(edit rng: Rng, room: Cave, lane: [Square]) -> Game? {
   swimmer = try draw_eel(edit rng, room)
   first = try draw_stray(edit rng, room)
