@@ -48,11 +48,9 @@ pub data Element {
   children: List<Element> = [],
 }
 
-pub fn parse(file: Str) -> Element { read_from(file, 0, Element { name: "" }) }
-
-fn read_from(file: Str, start: Size, parent: Element) -> Element {
-  var scanner = scan.new(file[start + 1..])
-  read_element(edit scanner, file, parent)
+pub fn parse(file: Str) -> Element {
+  var scanner = scan.new(file[1..])
+  read_element(edit scanner, file, Element { name: "" })
 }
 
 const name_ends = ascii_set(" />")
@@ -77,7 +75,10 @@ fn read_element(edit scanner: Scanner, file: Str, parent: Element) -> Element {
   if element.name == "use" {
     id = file.find_bytes(" id='{element.get("href")[1..]}'") else panic("nothing has that id")
     start = file[..id].find_last('<') else panic("the id isn't in a tag")
-    element.children.push(read_from(file, start, element))
+
+    // A definition may only use earlier ones, so one that uses itself can't recurse forever.
+    var definition = scan.new(file[start + 1..])
+    element.children.push(read_element(edit definition, file[..start], element))
   }
 
   if scanner.eat("/>") { return element }
