@@ -3,8 +3,9 @@
 import random
 import ./cave { Direction, Square }
 import ./eel { Eel }
+import ./puzzle
 import ./rules { Mood, Move }
-import ./sketches { at, cave_in, random_game }
+import ./sketches { at, cave_in, moves_in, played, random_game }
 import ./svg { Element, Frame, Spot }
 
 // Where a panel's cave is on the page.
@@ -189,12 +190,16 @@ fn expect_number(mark: Element, grid: Grid, note: Int) {
   expect numeral.get("stroke") != disc.get("fill")
 }
 
-fn expect_drawn_truly(edit rng: Rng, room: Cave, game: Game) {
+fn panel_of(edit rng: Rng, room: Cave, game: Game) -> Element {
   walls = shared_walls(edit rng, room)
   drawing = draw(edit rng, room, game, "")
-  file = svg.parse("<svg><defs>{walls.xml()}</defs>{drawing.xml()}</svg>")
-  expect_walls(file.children[1], room)
-  expect_position(file.children[1], room, game)
+  svg.parse("<svg><defs>{walls.xml()}</defs>{drawing.xml()}</svg>").children[1]
+}
+
+fn expect_drawn_truly(edit rng: Rng, room: Cave, game: Game) {
+  drawing = panel_of(edit rng, room, game)
+  expect_walls(drawing, room)
+  expect_position(drawing, room, game)
 }
 
 test "an eel of any shape is drawn truly, from swallowing three notes to humming them out" {
@@ -222,4 +227,15 @@ test "the positions of random games are drawn truly" (seed: u64) {
     game = game.after(room, Move.all[rng.below(Move.all.size)]) else continue
     expect_drawn_truly(edit rng, room, game)
   }
+}
+
+test "notes that are swallowed together stay in the mouth, when it faces the turtle or a wall" {
+  (seed, letters, count) = each((111, "r.", 2), (6, ".dlu", 2), (2935, ".ll", 3))
+  level = puzzle.from_seed(seed)
+  game = played(level.cave, level.start, moves_in(letters))
+  var rng = random.new(0)
+  drawing = panel_of(edit rng, level.cave, game)
+  grid = Grid { frame: walls_in(drawing).frame }
+  beads = drawing.select(mark => mark.get("class") == "bead")
+  expect beads.count(bead => grid.square_under(disc_of(bead).center()) == game.eel.mouth()) == count
 }
