@@ -121,6 +121,7 @@ fn expect_notes(drawing: Element, grid: Grid, game: Game) {
       :heard | :jarring => expect_quaver(mark, grid, is_crossed_out: place is :jarring)
     }
 
+    if place is :bead(_) { expect_swallowed(mark, layers[0], grid, game.eel) }
     if place is :echo(_, _) | :bead(_) { expect_number(mark, grid, note) }
 
     // Notes may overlap, but never so far that one is hidden.
@@ -165,6 +166,16 @@ fn expect_bead(mark: Element, grid: Grid, swimmer: Eel, wait: Int) {
 
   disc = disc_of(mark)
   expect grid.gap(disc.center(), expected) < 0.05 and disc.get("fill") != chalk.slate
+}
+
+// However long it has to wait, a bead is on one of the eel's squares, and is in its body or held
+// between its jaws.
+fn expect_swallowed(mark: Element, figure: Element, grid: Grid, swimmer: Eel) {
+  center = disc_of(mark).center()
+  expect grid.square_under(center) is some(under) and swimmer.body.has(under)
+
+  outline = figure.spots()
+  expect svg.encloses(outline, center) or grid.gap(outline[0], center) < 0.15
 }
 
 // A note that has reached the turtle is written above the cave, and not in it.
