@@ -24,3 +24,4 @@ The spec leaves these open. Each has the answer that the program gives today.
 - The solver's ending is the shortest from where the player stopped. Of equally short ones, it takes the one that comes first in the order still, up, down, left, right.
 - In each cave, note 2 or 3 starts in line with the turtle, at least three beats away, and the other two notes don't. In line means bouncing along the turtle's row, with no rock between them. The others may cross that row. The water has no dead ends.
 - The first panel shows the start, so a game of n beats has n + 1 panels.
+- A note that has to queue is drawn in one of the eel's cheeks, until it's its turn to go down.

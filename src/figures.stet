@@ -171,11 +171,18 @@ pub fn echo(edit rng: Rng, note: Note, at: Point, direction: Direction) -> Html 
     """
 }
 
-// A solid bead, which moves half a square down the eel on each beat.
+// A bead moves half a square down the eel on each beat. Any that have to queue wait in its cheeks.
+fn bead_middle(swimmer: Eel, wait: Int) -> Point {
+  crept = rules.passage_beats - wait
+  if crept < 0 {
+    return flank(swimmer, 0.0, if crept == -1 { 12.0 } else { -12.0 })
+  }
+
+  spine(swimmer, -0.25 + 0.5 * F64(crept))
+}
+
 pub fn bead(edit rng: Rng, note: Note, swimmer: Eel, wait: Int) -> Html {
-  // Any that are waiting their turn bunch up in front of the jaws.
-  crept = F64(rules.passage_beats - wait)
-  at = spine(swimmer, -0.25 + crept * (if crept < 0.0 { 0.3 } else { 0.5 }))
+  at = bead_middle(swimmer, wait)
   label = numeral(edit rng, note)
   """
     <g class='bead' transform='translate({at})' stroke='black' stroke-width='3.2'><circle r='10.5' fill='{note_color(note)}' stroke-width='1'/>{label}</g>

@@ -150,9 +150,11 @@ fn expect_echo(mark: Element, grid: Grid, square: Square, direction: Direction) 
 // A bead spends a beat in the front half of each square of the eel, and a beat in the back half.
 fn expect_bead(mark: Element, grid: Grid, swimmer: Eel, wait: Int) {
   [mouth, neck, belly, tail] = swimmer.body
+  (x, y) = (F64(mouth.x), F64(mouth.y))
+  (left_x, left_y) = (y - F64(neck.y), F64(neck.x) - x)
   expected = match wait {
-    10 => grid.between(neck, mouth, 1.85)  // These two are queuing in front of the jaws.
-    9 => grid.between(neck, mouth, 1.55)
+    10 => grid.spot(x - 0.3 * left_x, y - 0.3 * left_y)  // These two are queuing in the cheeks.
+    9 => grid.spot(x + 0.3 * left_x, y + 0.3 * left_y)
     8 => grid.between(neck, mouth, 1.25)
     7 => grid.between(mouth, neck, 0.25)
     6 => grid.between(mouth, neck, 0.75)
