@@ -203,6 +203,19 @@ fn expect_number(mark: Element, grid: Grid, note: Int) {
   expect numeral.get("stroke") != disc.get("fill")
 }
 
+// The corners of the box that a note's numeral is written in.
+fn numeral_corners(mark: Element) -> List<Spot> {
+  frame = mark.only(each => each.get("aria-label") != "").children[0].frame
+  [frame.spot(0.0, -15.0), frame.spot(9.0, -15.0), frame.spot(9.0, 0.0), frame.spot(0.0, 0.0)]
+}
+
+// Whether a spot is on this note's disc, or on the chalk of its rim.
+fn covers(mark: Element, spot: Spot) -> Bool {
+  disc = disc_of(mark)
+  rim = if disc.get("stroke-width") == "" { 2.0 } else { disc.number("stroke-width") }
+  disc.center().distance_to(spot) < (disc.number("r") + rim / 2.0) * disc.frame.across.x
+}
+
 fn panel_of(edit rng: Rng, room: Cave, game: Game) -> Element {
   walls = shared_walls(edit rng, room)
   drawing = draw(edit rng, room, game, "")
@@ -242,13 +255,35 @@ test "the positions of random games are drawn truly" (seed: u64) {
   }
 }
 
-test "notes that are swallowed together stay in the mouth, when it faces the turtle or a wall" {
-  (seed, letters, count) = each((111, "r.", 2), (6, ".dlu", 2), (2935, ".ll", 3))
+fn panel_after(seed: Int, letters: Str) -> (Element, Game) {
   level = puzzle.from_seed(seed)
   game = played(level.cave, level.start, moves_in(letters))
   var rng = random.new(0)
-  drawing = panel_of(edit rng, level.cave, game)
+  (panel_of(edit rng, level.cave, game), game)
+}
+
+test "notes that are swallowed together stay in the mouth, when it faces the turtle or a wall" {
+  (seed, letters, count) = each((111, "r.", 2), (6, ".dlu", 2), (2935, ".ll", 3))
+  (drawing, game) = panel_after(seed, letters)
   grid = Grid { frame: walls_in(drawing).frame }
   beads = drawing.select(mark => mark.get("class") == "bead")
   expect beads.count(bead => grid.square_under(disc_of(bead).center()) == game.eel.mouth()) == count
+}
+
+test "an echo that flies along the eel toward a bead still shows its ripples" {
+  (seed, letters) = each((42, ".ldl"), (9, "l.ddllldlu..rru.."), (34, "ldd...ruu"))
+  (drawing, _) = panel_after(seed, letters)
+  ripples = drawing.select(mark => mark.get("class") == "echo")[0].children[1].spots()
+  for bead in drawing.select(mark => mark.get("class") == "bead") {
+    expect not ripples.any(spot => covers(bead, spot))
+  }
+}
+
+test "a bead shows its numeral under a passing echo, and beside another bead in a bend" {
+  (seed, letters) = each((0, ".urrrrdlu"), (14, "lul"), (1, ".drd"))
+  (drawing, _) = panel_after(seed, letters)
+  marks = drawing.select(mark => mark.get("class") is "echo" | "bead")
+  for later in marks[1..] {
+    expect not numeral_corners(marks[0]).any(spot => covers(later, spot))
+  }
 }
