@@ -5,7 +5,7 @@ import ./cave { Direction, Square }
 import ./eel { Eel }
 import ./puzzle
 import ./rules { Mood, Move }
-import ./sketches { at, cave_in, moves_in, played, random_game }
+import ./sketches { at, cave_in, game_in, moves_in, played, random_game }
 import ./svg { Element, Frame, Spot }
 
 // Where a panel's cave is on the page.
@@ -124,11 +124,37 @@ fn expect_notes(drawing: Element, grid: Grid, game: Game) {
     if place is :bead(_) { expect_swallowed(mark, layers[0], grid, game.eel) }
     if place is :echo(_, _) | :bead(_) { expect_number(mark, grid, note) }
 
-    // Notes may overlap, but never so far that one is hidden.
     for other in marks[..note] {
       expect grid.gap(mark.frame.origin, other.frame.origin) > 0.15
     }
   }
+
+  expect_readable(marks.filter(mark => mark.get("class") is "echo" | "bead"))
+}
+
+// Rims may overlap, but no note's disc is over another's numeral or ripples, whichever is on top.
+// Nor do an echo's ripples cross a numeral, since they're off the disc that it's written on.
+fn expect_readable(marks: [Element]) {
+  for at, mark in marks {
+    var ink = numeral_corners(mark)
+    if mark.get("class") == "echo" { ink.append(mark.children[1].spots()) }
+    for other_at, other in marks {
+      if other_at != at { expect not ink.any(spot => covers(other, spot)) }
+    }
+  }
+}
+
+// The corners of the box that a note's numeral is written in.
+fn numeral_corners(mark: Element) -> List<Spot> {
+  frame = mark.only(each => each.get("aria-label") != "").children[0].frame
+  [frame.spot(0.0, -15.0), frame.spot(9.0, -15.0), frame.spot(9.0, 0.0), frame.spot(0.0, 0.0)]
+}
+
+// Whether a spot is on this note's disc, or on the chalk of its rim.
+fn covers(mark: Element, spot: Spot) -> Bool {
+  disc = disc_of(mark)
+  rim = if disc.get("stroke-width") == "" { 2.0 } else { disc.number("stroke-width") }
+  disc.center().distance_to(spot) < (disc.number("r") + rim / 2.0) * disc.frame.across.x
 }
 
 fn disc_of(mark: Element) -> Element { mark.only(each => each.name == "circle") }
@@ -203,19 +229,6 @@ fn expect_number(mark: Element, grid: Grid, note: Int) {
   expect numeral.get("stroke") != disc.get("fill")
 }
 
-// The corners of the box that a note's numeral is written in.
-fn numeral_corners(mark: Element) -> List<Spot> {
-  frame = mark.only(each => each.get("aria-label") != "").children[0].frame
-  [frame.spot(0.0, -15.0), frame.spot(9.0, -15.0), frame.spot(9.0, 0.0), frame.spot(0.0, 0.0)]
-}
-
-// Whether a spot is on this note's disc, or on the chalk of its rim.
-fn covers(mark: Element, spot: Spot) -> Bool {
-  disc = disc_of(mark)
-  rim = if disc.get("stroke-width") == "" { 2.0 } else { disc.number("stroke-width") }
-  disc.center().distance_to(spot) < (disc.number("r") + rim / 2.0) * disc.frame.across.x
-}
-
 fn panel_of(edit rng: Rng, room: Cave, game: Game) -> Element {
   walls = shared_walls(edit rng, room)
   drawing = draw(edit rng, room, game, "")
@@ -250,6 +263,18 @@ test "the positions of random games are drawn truly" (seed: u64) {
   (room, start) = random_game(edit rng)
   var game = start
   for _ in 0..20 {
+    game = game.after(room, Move.all[rng.below(Move.all.size)]) else continue
+    expect_drawn_truly(edit rng, room, game)
+  }
+}
+
+test "notes that crowd a small pool are drawn truly" (seed: u64) {
+  // The turtle is walled off, so the notes keep passing over the eel and each other.
+  sketch = "T#1.2##\n##abc##\n##.3d##\n#######\n#######"
+  var rng = random.new(seed)
+  room = cave_in(sketch)
+  var game = game_in(sketch, [:down, :left, :up])
+  for _ in 0..60 {
     game = game.after(room, Move.all[rng.below(Move.all.size)]) else continue
     expect_drawn_truly(edit rng, room, game)
   }
