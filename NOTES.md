@@ -25,3 +25,4 @@ The spec leaves these open. Each has the answer that the program gives today.
 - In each cave, note 2 or 3 starts in line with the turtle, at least three beats away, and the other two notes don't. In line means bouncing along the turtle's row, with no rock between them. The others may cross that row. The water has no dead ends.
 - The first panel shows the start, so a game of n beats has n + 1 panels.
 - A note that has to queue is drawn in one of the eel's cheeks, until it's its turn to go down.
+- An echo is drawn in the middle of its square, unless another note is on that square too. Then it moves aside, within the square, so that each numeral and all the ripples show.

@@ -12,6 +12,11 @@ Point is Shown {
   fn text(self) -> Text { "{@x.to_fixed(1)} {@y.to_fixed(1)}" }
 }
 
+pub fn Point.distance_to(self, other: Point) -> F64 {
+  (dx, dy) = (@x - other.x, @y - other.y)
+  (dx * dx + dy * dy).sqrt()
+}
+
 // Returns a number from -reach to reach.
 pub fn waver(edit rng: Rng, reach: F64) -> F64 { (rng.float() * 2.0 - 1.0) * reach }
 

@@ -20,7 +20,7 @@ pub fn middle_of(square: Square) -> Point {
 }
 
 // Returns the point that's so far ahead of this one, and so far to one side.
-fn offset(from: Point, direction: Direction, ahead: F64, aside: F64 = 0.0) -> Point {
+pub fn offset(from: Point, direction: Direction, ahead: F64, aside: F64 = 0.0) -> Point {
   (dx, dy) = (F64(direction.dx), F64(direction.dy))
   Point { x: from.x + dx * ahead - dy * aside, y: from.y + dy * ahead + dx * aside }
 }
@@ -152,8 +152,17 @@ pub fn eel_figure(swimmer: Eel) -> Html {
     """
 }
 
-fn numeral(edit rng: Rng, note: Note) -> Html {
-  lettering.write(edit rng, "{note + 1}", -3.2, 5.6, 0.75)
+// How far a note's chalk goes from its middle, rim included. A bead is small enough to leave the
+// next one's numeral clear, even in a bend of the eel.
+pub const echo_reach = 10.5
+pub const bead_reach = 8.0
+pub const numeral_reach = 7.5
+
+// The ends of an echo's two ripples, by how far ahead of its middle they are and how far aside.
+pub const ripple_tips: List<(F64, F64)> = [(12.0, -6.0), (12.0, 6.0), (17.0, -3.5), (17.0, 3.5)]
+
+fn numeral(edit rng: Rng, note: Note, size: F64) -> Html {
+  lettering.write(edit rng, "{note + 1}", -4.25 * size, 7.5 * size, size)
 }
 
 // A ring, with ripples on the side that it's flying toward.
@@ -165,14 +174,14 @@ pub fn echo(edit rng: Rng, note: Note, at: Point, direction: Direction) -> Html 
     :up => 270
   }
 
-  label = numeral(edit rng, note)
+  label = numeral(edit rng, note, 0.75)
   """
-    <g class='echo' transform='translate({at})' stroke='{note_color(note)}'><circle r='9.5' fill='{chalk.slate}'/><path d='M12 -6Q16 0 12 6M17 -3.500Q19.5 0 17 3.5' transform='rotate({turn})'/>{label}</g>
+    <g class='echo' transform='translate({at})' stroke='{note_color(note)}'><circle r='{echo_reach - 1.0}' fill='{chalk.slate}'/><path d='M12 -6Q16 0 12 6M17 -3.500Q19.5 0 17 3.5' transform='rotate({turn})'/>{label}</g>
     """
 }
 
 // A bead moves half a square down the eel on each beat. Any that have to queue wait in its cheeks.
-fn bead_middle(swimmer: Eel, wait: Int) -> Point {
+pub fn bead_middle(swimmer: Eel, wait: Int) -> Point {
   crept = rules.passage_beats - wait
   if crept < 0 {
     return flank(swimmer, 0.0, if crept == -1 { 12.0 } else { -12.0 })
@@ -181,12 +190,15 @@ fn bead_middle(swimmer: Eel, wait: Int) -> Point {
   spine(swimmer, -0.25 + 0.5 * F64(crept))
 }
 
-pub fn bead(edit rng: Rng, note: Note, swimmer: Eel, wait: Int) -> Html {
-  at = bead_middle(swimmer, wait)
-  label = numeral(edit rng, note)
+pub fn bead(edit rng: Rng, note: Note, at: Point) -> Html {
+  label = numeral(edit rng, note, 0.6)
   """
-    <g class='bead' transform='translate({at})' stroke='black' stroke-width='3.2'><circle r='10.5' fill='{note_color(note)}' stroke-width='1'/>{label}</g>
+    <g class='bead' transform='translate({at})' stroke='black' stroke-width='3.2'><circle r='{bead_reach - 0.25}' fill='{note_color(note)}' stroke-width='.5'/>{label}</g>
     """
+}
+
+pub fn stave_spot(note: Note) -> Point {
+  Point { x: 169.0 + 25.0 * F64(note), y: -32.0 + 5.0 * F64(note) }
 }
 
 // A written note, for one that has reached the turtle. It's crossed out if it came out of turn.

@@ -5,7 +5,8 @@ import ./cave { Cave }
 import ./chalk { Point }
 import ./figures
 import ./lettering
-import ./rules { Game, Note }
+import ./rules { Game, Note, Place }
+import ./spacing
 
 pub const width = 325
 pub const height = 275
@@ -25,23 +26,16 @@ pub fn draw(edit rng: Rng, room: Cave, game: Game, caption: Str) -> Html {
     figures.turtle(room.turtle, game.mood()),
     figures.eel_figure(game.eel),
   ]
-  for note in 0..rules.tune_size { parts.push(draw_note(edit rng, game, note)) }
+  middles = spacing.middles(game.eel, game.notes)
+  for note, place in game.notes { parts.push(draw_note(edit rng, note, place, middles[note])) }
   "<g transform='translate(22 52)'>{parts}</g>"
 }
 
-fn draw_note(edit rng: Rng, game: Game, note: Note) -> Html {
-  on_stave = Point { x: 169.0 + 25.0 * F64(note), y: -32.0 + 5.0 * F64(note) }
-  match game.notes[note] {
-    :echo(square, direction) => {
-      // Echoes that share a square are spread across it, so that none hides another.
-      before = game.notes[..note].count(place => place is :echo(other, _) and other == square)
-      after = game.notes[note + 1..].count(place => place is :echo(other, _) and other == square)
-      shift = 7.0 * F64(before - after)
-      middle = figures.middle_of(square)
-      figures.echo(edit rng, note, Point { x: middle.x + shift, y: middle.y + shift }, direction)
-    }
-    :bead(wait) => figures.bead(edit rng, note, game.eel, wait)
-    :heard => figures.quaver(note, on_stave, is_in_turn: true)
-    :jarring => figures.quaver(note, on_stave, is_in_turn: false)
+fn draw_note(edit rng: Rng, note: Note, place: Place, middle: Point) -> Html {
+  match place {
+    :echo(_, direction) => figures.echo(edit rng, note, middle, direction)
+    :bead(_) => figures.bead(edit rng, note, middle)
+    :heard => figures.quaver(note, middle, is_in_turn: true)
+    :jarring => figures.quaver(note, middle, is_in_turn: false)
   }
 }

@@ -1,5 +1,6 @@
+import ./cave { Square }
 import ./puzzle
-import ./rules { Game }
+import ./rules { Game, Place }
 import ./svg { Element }
 
 fn file_of(seed: Int, story: Story) -> Text {
@@ -25,6 +26,14 @@ fn panels_of(seed: Int, story: Story) -> List<Text> {
 
 const colors: List<Text> = ["#ff9fbd", "#8ad4ff", "#a4eb9b"]
 
+fn is_on(square: Square, place: Place, game: Game) -> Bool {
+  match place {
+    :echo(at, _) => at == square
+    :bead(wait) => game.eel.body[[3, 3, 2, 2, 1, 1, 0, 0, 0, 0][wait - 1]] == square
+    else => false
+  }
+}
+
 // Checks that each note is drawn once, in its own color and as what it now is.
 fn expect_notes(drawing: Str, game: Game) {
   marks = drawing.split_text("<g class='")
@@ -39,7 +48,7 @@ fn expect_notes(drawing: Str, game: Game) {
           ["right", "down", "left", "up"].find(direction.name) else panic("no such direction")
         expect marks[note].starts_with("echo'")
           and marks[note].contains("rotate({90 * degrees})'/><g")
-        is_alone = game.notes.count(other => other is :echo(at, _) and at == square) == 1
+        is_alone = game.notes.count(other => is_on(square, other, game)) == 1
         middle = "{40 * Int(square.x) + 20}.0 {40 * Int(square.y) + 20}.0"
         if is_alone {
           expect marks[note].starts_with("echo' transform='translate({middle})'")
