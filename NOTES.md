@@ -5,6 +5,7 @@ The spec leaves these open. Each has the answer that the program gives today.
 - **What does a note out of turn do?** It startles the turtle, and the game is lost. If it cost nothing, there would be no reason to delay a note.
 - **What if two echoes meet the mouth on one beat?** Both are swallowed, the earlier note of the tune first. They go down in single file, so the second comes out a beat after the first.
 - **What does the solver do with a game that can't be won any more?** It says so, and says how many of the moves can be kept. "Every cave can be solved" is taken to mean from its start.
+- **May a cave be won just by lying still?** Yes, though it's rare: cave 64749 is won by lying still for 15 beats. Such caves could be turned down when they're drawn, but that would give those seeds new caves, against rule 7.
 
 ## Rules that always hold
 1. No note is ever lost or copied.
