@@ -1,11 +1,7 @@
 # Notes
 
 ## Open questions
-The spec leaves these open. Each has the answer that the program gives today.
-- **What does a note out of turn do?** It startles the turtle, and the game is lost. If it cost nothing, there would be no reason to delay a note.
-- **What if two echoes meet the mouth on one beat?** Both are swallowed, the earlier note of the tune first. They go down in single file, so the second comes out a beat after the first.
-- **What does the solver do with a game that can't be won any more?** It says so, and says how many of the moves can be kept. "Every cave can be solved" is taken to mean from its start.
-- **May a cave be won just by lying still?** Yes, though it's rare: cave 64749 is won by lying still for 15 beats. Such caves could be turned down when they're drawn, but that would give those seeds new caves, against rule 7.
+None.
 
 ## Rules that always hold
 1. No note is ever lost or copied.
@@ -15,8 +11,14 @@ The spec leaves these open. Each has the answer that the program gives today.
 5. The solver's ending wins by the same rules that I play by, and no ending is shorter.
 6. The slate shows the game as it was played: a panel for each beat, with the solver's in yellow.
 7. The same seed always gives me the same cave.
+8. A hint never misleads me. If I keep playing its `Play:` line, however few moves at a time, the turtle falls asleep in exactly the beats that it said.
+9. A hint never takes back a move that could have been kept.
+10. A hint never shows more moves than I asked for, in words or on the slate.
 
 ## Other rules that a player would notice
+- If two echoes meet the mouth on one beat, both are swallowed, the earlier note of the tune first. They go down in single file, so the second comes out a beat after the first.
+- "Every cave can be solved" means from its start. Of a game that can't be won any more, `play` says so, and `solve` and `hint` say how many of the moves can be kept.
+- A cave may be won just by lying still, though it's rare. Cave 64749 is.
 - Two notes that reach the turtle on the same beat aren't in order, so they startle it.
 - A note that's hummed at a wall bounces at once, and stays on the tail's square for that beat.
 - The mouth may glide into the square that the tail is leaving.
@@ -27,3 +29,9 @@ The spec leaves these open. Each has the answer that the program gives today.
 - The first panel shows the start, so a game of n beats has n + 1 panels.
 - A note that has to queue is drawn in one of the eel's cheeks, until it's its turn to go down.
 - An echo is drawn in the middle of its square, unless another note is on that square too. Then it moves aside, within the square, so that each numeral and all the ripples show.
+- A hint names the ending's first swallow or hum. On one beat, a swallow comes before a hum, and the lower note first. A hum's way is the way that the tail points on that beat, even at a wall.
+- `--show` takes a whole number of any size, from 1 up.
+- A hint that's refused, or whose slate can't be written, prints nothing on standard output. It says why on standard error, as `play` does. If its lines can't be printed, it exits with 3.
+- On a hint's slate, the beats that aren't kept come before the yellow ones, so two panels may have the same number.
+- The heading of a hint's slate names the beat to go back to, and not the moves, which might not fit.
+- Orange chalk goes over the eel and under the notes, and a strike keeps clear of the turtle.
