@@ -43,11 +43,12 @@ fn run(command: Command) {
   (:play(seed, moves, output) | :solve(seed, moves, output)) = command
   var game = story_of(seed, moves)
   if command is :solve(_, _, _) { finish(edit game) }
-  io.save_or_print(output.out?.path(), add => slate.draw(seed, game, add)) catch e {
+  verdict = game.verdict()
+  io.save_or_print(output.out?.path(), add => slate.draw(seed, game, verdict, add)) catch e {
     fail Failure.write_failed("couldn't write the slate: {e.text()}")
   }
 
-  io.print_error(game.verdict())
+  io.print_error(verdict)
 }
 
 fn report(exit_code: u8, message: Str) -> u8 {

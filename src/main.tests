@@ -25,6 +25,19 @@ test "play says how the game stands" with scenarios {
   })
 }
 
+test "play says when a game is lost, though the turtle isn't startled yet" with scenarios {
+  with_tool(() => {
+    expect says("play 1 .")
+      == "After 1 beat the turtle has heard 0 of 3 notes. The cave can be won in 14.\n"
+
+    lost = "After 2 beats the turtle has heard 0 of 3 notes. The game can't be won any more."
+    expect run_command("play 1 .. -o slate.svg")
+      == CommandResult { exit_code: 0, stderr: "{lost}\n" }
+    slate = read_file("slate.svg") else panic("no slate")
+    expect slate.contains(lost.replace("'", "&#39;")) and not slate.contains("can be won")
+  })
+}
+
 test "solve finishes the game from where the player left it" with scenarios {
   with_tool(() => {
     expect says("solve 1 dr")

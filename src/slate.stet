@@ -13,7 +13,7 @@ const width = most_columns * panel.width + 2 * margin
 const heading_height = 190
 
 // Passes the file to `add` a piece at a time, since a long game makes a large one.
-pub fn draw<E>(seed: Int, story: Story, add: fn([u8]) fails E) {
+pub fn draw<E>(seed: Int, story: Story, verdict: Str, add: fn([u8]) fails E) {
   // The first panel shows the start. When there are only a few, they're drawn larger.
   count = story.beats.size + 1
   columns = if count <= 4 { min(count, 2) } else if count <= 9 { 3 } else { most_columns }
@@ -25,7 +25,7 @@ pub fn draw<E>(seed: Int, story: Story, add: fn([u8]) fails E) {
   var rng = random.stream(seed, 1)
   walls = panel.shared_walls(edit rng, story.puzzle.cave)
   add(blank(height, "The Eel's Lullaby, cave {seed}", walls).xml())
-  add(heading(edit rng, seed, story).xml())
+  add(heading(edit rng, seed, verdict).xml())
   for number in 0..count {
     corner = Point {
       x: F64(number % columns * panel.width),
@@ -74,12 +74,12 @@ const reminders: List<Text> = [
   "and leaves the way the tail points",
 ]
 
-fn heading(edit rng: Rng, seed: Int, story: Story) -> Html {
+fn heading(edit rng: Rng, seed: Int, verdict: Str) -> Html {
   dust = chalk.smudge(edit rng, Point { x: 760.0, y: 110.0 })
   var lines: List<Html> = [
     lettering.write(edit rng, "The Eel's Lullaby", 70.0, 98.0, 2.4),
     lettering.write(edit rng, "cave {seed}", 500.0, 98.0, 1.3),
-    lettering.write(edit rng, story.verdict(), 72.0, 150.0, 1.1),
+    lettering.write(edit rng, verdict, 72.0, 150.0, 1.1),
   ]
   for row, reminder in reminders {
     lines.push(lettering.write(edit rng, reminder, 1040.0, 76.0 + 24.0 * F64(row), 0.85))

@@ -5,7 +5,7 @@ import ./svg { Element }
 
 fn file_of(seed: Int, story: Story) -> Text {
   var file = List<u8>()
-  draw(seed, story, piece => file.extend(piece))
+  draw(seed, story, story.verdict(), piece => file.extend(piece))
   file.into_text() else panic("not UTF-8")
 }
 

@@ -1,4 +1,5 @@
 // A game from its start, beat by beat, with who chose each move.
+import ./cave { Cave }
 import ./eel { Obstacle }
 import ./puzzle { Puzzle }
 import ./rules { Game, GameOver, Move }
@@ -97,13 +98,15 @@ pub spec fn is_played_by_solver(beats: [Beat], from: Size, moves: [Move]) -> Boo
 
 // Returns the most moves, from the start, after which the game could still be won.
 pub fn Story.moves_worth_keeping(self) -> Size {
-  @beats.partition_point(beat => solver.shortest_ending(@puzzle.cave, beat.game) is not none)
+  @beats.partition_point(beat => can_be_won(@puzzle.cave, beat.game))
 }
+
+fn can_be_won(cave: Cave, game: Game) -> Bool { solver.shortest_ending(cave, game) is not none }
 
 // Writes moves in the way that `replay` reads them.
 pub fn letters_of(beats: [Beat]) -> Text { beats.map(beat => "{beat.move.letter}").join("") }
 
-// Says how the game stands, in a sentence or two.
+// Says how the game stands, in a sentence or two. For an unfinished game, that takes a search.
 pub fn Story.verdict(self) -> Text {
   game = @latest()
   beats = @beats.size.with_noun("beat", "beats")
@@ -117,7 +120,13 @@ pub fn Story.verdict(self) -> Text {
     }
     :wakeful => {
       heard = game.notes.count(place => place is :heard)
-      "After {beats} the turtle has heard {heard} of {rules.tune_size} notes. The cave can be won in {best}."
+      outlook = if can_be_won(@puzzle.cave, game) {
+        "The cave can be won in {best}."
+      } else {
+        "The game can't be won any more."
+      }
+
+      "After {beats} the turtle has heard {heard} of {rules.tune_size} notes. {outlook}"
     }
   }
 }

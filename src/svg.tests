@@ -62,7 +62,7 @@ fn read_element(edit scanner: Scanner, file: Str, parent: Element) -> Element {
   while scanner.eat(" ") {
     name = scanner.eat_until('=')
     expect scanner.eat("='")
-    element.attributes[name] = scanner.eat_until('\'')
+    element.attributes[name] = scanner.eat_until('\'').replace("&#39;", "'")
     expect scanner.eat("'")
   }
 
