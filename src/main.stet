@@ -1,6 +1,7 @@
 import cli
 import io
 import system
+import ./hint { Hint }
 import ./puzzle
 import ./slate
 import ./story { Story }
@@ -10,6 +11,7 @@ import ./story { Story }
 type Command =
   | play(seed: Int, moves: Text?, Output)   // draw your moves on a slate
   | solve(seed: Int, moves: Text?, Output)  // draw your moves, and the shortest ending in yellow
+  | hint(seed: Int, moves: Text?)           // say where you went wrong, and what to do next
 
 data Output {
   out: cli.File?,  // save the SVG slate here instead of printing it
@@ -39,16 +41,32 @@ fn finish(edit game: Story) {
   }
 }
 
-fn run(command: Command) {
-  (:play(seed, moves, output) | :solve(seed, moves, output)) = command
-  var game = story_of(seed, moves)
-  if command is :solve(_, _, _) { finish(edit game) }
+fn draw(seed: Int, game: Story, output: Output) {
   verdict = game.verdict()
   io.save_or_print(output.out?.path(), add => slate.draw(seed, game, verdict, add)) catch e {
     fail Failure.write_failed("couldn't write the slate: {e.text()}")
   }
 
   io.print_error(verdict)
+}
+
+fn give_hint(game: Story) {
+  advice = Hint(game)
+  io.write_stdout(advice.lines().join("\n") + "\n") catch e {
+    fail Failure.write_failed("couldn't print the hint: {e.text()}")
+  }
+}
+
+fn run(command: Command) {
+  match command {
+    :play(seed, moves, output) => draw(seed, story_of(seed, moves), output)
+    :solve(seed, moves, output) => {
+      var game = story_of(seed, moves)
+      finish(edit game)
+      draw(seed, game, output)
+    }
+    :hint(seed, moves) => give_hint(story_of(seed, moves))
+  }
 }
 
 fn report(exit_code: u8, message: Str) -> u8 {

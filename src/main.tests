@@ -76,3 +76,42 @@ test "the slate is printed, or saved if there's a file to save it in" with scena
       == refusal(3, "couldn't write the slate: \"missing/slate.svg\": no such file or folder")
   })
 }
+
+fn hint_for(arguments: Str) -> List<Text> {
+  result = run_command("hint {arguments}")
+  expect result.exit_code == 0 and result.stderr == "" and result.stdout.ends_with("\n")
+  result.stdout.lines().map(line => copy line)
+}
+
+test "a hint says whether the game is on course" with scenarios {
+  with_tool(() => {
+    expect hint_for("5") == ["On course. Beats to go: 14."]
+    expect hint_for("5 'RDL .'") == ["Off course since beat 2. Beats to go: 11. Beats wasted: 1."]
+    expect hint_for("1 .drd....d.....") == ["On course. Beats to go: 0."]
+  })
+}
+
+test "a hint says where a game was lost, and goes on from the beat before" with scenarios {
+  with_tool(() => {
+    expect hint_for("7 'DDR ..r.'")
+      == ["Lost on beat 5. Go back to 'ddr.'.", "On course. Beats to go: 15."]
+    expect hint_for("3 .l.d") == [
+      "Lost on beat 3. Go back to '.l'.",
+      "Off course since beat 1. Beats to go: 20. Beats wasted: 3.",
+    ]
+    expect hint_for("21 .") == ["Lost on beat 1. Start again.", "On course. Beats to go: 18."]
+
+    // The turtle is only startled on beat 4.
+    expect hint_for("1 ..")[0] == "Lost on beat 2. Go back to '.'."
+    expect hint_for("1 ....") == hint_for("1 ..")
+  })
+}
+
+test "a hint refuses what play does" with scenarios {
+  with_tool(() => {
+    for arguments in ["1 .u", "1 l", "1 .....", "1 dx", "one", "9223372036854775808"] {
+      refused = run_command("hint {arguments}")
+      expect refused.exit_code == 2 and refused == run_command("play {arguments}")
+    }
+  })
+}

@@ -61,6 +61,9 @@ fn Story.play(edit self, hand: Hand, move: Move) {
   @beats.push(Beat { hand, move, game })
 }
 
+// Takes back all but the first `count` beats.
+pub fn Story.go_back_to(edit self, count: Size) { @beats.truncate(count) }
+
 // Has the solver play to the end. Returns false if the game can't be won any more.
 pub fn Story.finish(edit self) -> Bool {
   claim if result {

@@ -1,0 +1,57 @@
+// Advice for a player who's stuck: where the game went wrong, and what to do next.
+import ./solver
+import ./story { Story }
+
+// It doesn't hold the solver's ending, so nothing that's made from it can give that away.
+pub type Hint {
+  pub readonly played: Story,
+  pub readonly kept: Size,               // how many of the played beats are worth keeping
+  pub readonly to_go: Size,              // the length of the solver's ending, after those
+  pub readonly off_course_since: Size?,  // the first kept beat that ruled out the fewest beats
+}
+
+pub fn Hint.new(take played: Story) -> Hint {
+  var solved = copy played, kept = played.beats.size
+  if not solved.finish() {
+    kept = played.moves_worth_keeping()
+    solved.go_back_to(kept)
+    if not solved.finish() { panic("the game can be won after the moves that are kept") }
+  }
+
+  off_course_since = first_off_course(played, kept)
+  Hint { played, kept, to_go: solved.beats.size - kept, off_course_since }
+}
+
+// Returns the first of the kept beats after which the cave couldn't be won in its fewest. However
+// long the game is, that comes by the beat after the fewest.
+fn first_off_course(played: Story, kept: Size) -> Size? {
+  for beat in 1..=kept {
+    left = Size.of(played.puzzle.solution.size - beat) else return beat
+    if solver.search(played.puzzle.cave, played.beats[beat - 1].game, left) is not :found(_) {
+      return beat
+    }
+  }
+
+  none
+}
+
+pub fn Hint.lines(self) -> List<Text> {
+  var lines = List<Text>()
+  kept_moves = story.letters_of(@played.beats[..@kept])
+  if @loss("'{kept_moves}'") is some(line) { lines.push(line) }
+  lines.push(@course())
+  lines
+}
+
+// Returns none unless the game is lost. `place` is what to call the last kept position.
+fn Hint.loss(self, place: Str) -> Text? {
+  if @kept == @played.beats.size { return none }
+  advice = if @kept == 0 { "Start again." } else { "Go back to {place}." }
+  "Lost on beat {@kept + 1}. {advice}"
+}
+
+fn Hint.course(self) -> Text {
+  beat = @off_course_since else return "On course. Beats to go: {@to_go}."
+  wasted = @kept + @to_go - @played.puzzle.solution.size
+  "Off course since beat {beat}. Beats to go: {@to_go}. Beats wasted: {wasted}."
+}
