@@ -1,4 +1,5 @@
 // Advice for a player who's stuck: where the game went wrong, and what to do next.
+import ./cue { Cue }
 import ./solver
 import ./story { Story }
 
@@ -8,6 +9,7 @@ pub type Hint {
   pub readonly kept: Size,               // how many of the played beats are worth keeping
   pub readonly to_go: Size,              // the length of the solver's ending, after those
   pub readonly off_course_since: Size?,  // the first kept beat that ruled out the fewest beats
+  pub readonly next: Cue?,               // the ending's first swallow or hum
 }
 
 pub fn Hint.new(take played: Story) -> Hint {
@@ -19,7 +21,9 @@ pub fn Hint.new(take played: Story) -> Hint {
   }
 
   off_course_since = first_off_course(played, kept)
-  Hint { played, kept, to_go: solved.beats.size - kept, off_course_since }
+  ending = solved.beats[kept..]
+  next = cue.first_in(played.position(kept), kept, ending)
+  Hint { played, kept, to_go: ending.size, off_course_since, next }
 }
 
 // Returns the first of the kept beats after which the cave couldn't be won in its fewest. However
@@ -27,7 +31,7 @@ pub fn Hint.new(take played: Story) -> Hint {
 fn first_off_course(played: Story, kept: Size) -> Size? {
   for beat in 1..=kept {
     left = Size.of(played.puzzle.solution.size - beat) else return beat
-    if solver.search(played.puzzle.cave, played.beats[beat - 1].game, left) is not :found(_) {
+    if solver.search(played.puzzle.cave, played.position(beat), left) is not :found(_) {
       return beat
     }
   }
@@ -40,6 +44,7 @@ pub fn Hint.lines(self) -> List<Text> {
   kept_moves = story.letters_of(@played.beats[..@kept])
   if @loss("'{kept_moves}'") is some(line) { lines.push(line) }
   lines.push(@course())
+  lines.push(@next_step())
   lines
 }
 
@@ -54,4 +59,10 @@ fn Hint.course(self) -> Text {
   beat = @off_course_since else return "On course. Beats to go: {@to_go}."
   wasted = @kept + @to_go - @played.puzzle.solution.size
   "Off course since beat {beat}. Beats to go: {@to_go}. Beats wasted: {wasted}."
+}
+
+fn Hint.next_step(self) -> Text {
+  if @to_go == 0 { return "The turtle is asleep." }
+  next = @next else return "Next: let the notes fly."
+  "Next: {next.phrase()}."
 }

@@ -41,7 +41,36 @@ fn plain_lines(played: Story) -> List<Text> {
     lines.push("On course. Beats to go: {ending.size}.")
   }
 
+  lines.push(plain_next(level, games[kept], kept, ending))
   lines
+}
+
+// Lists each time that a note goes into or out of the eel, and sorts the list.
+fn plain_next(level: Puzzle, start: Game, kept: Int, ending: [Move]) -> Text {
+  if start.mood() == :asleep { return "The turtle is asleep." }
+  var game = start, events = List<(Int, Int, Text)>()
+  for at, move in ending {
+    after = game.play(level.cave, move)
+    beat = kept + at + 1
+    [_, _, belly, tail] = after.eel.body
+    way = if tail.x == belly.x {
+      if tail.y < belly.y { "up" } else { "down" }
+    } else {
+      if tail.x < belly.x { "left" } else { "right" }
+    }
+
+    for note in 1..=3 {
+      match (game.notes[note - 1] is :bead(_), after.notes[note - 1] is :bead(_)) {
+        (false, true) => events.push((beat, 0, "Next: swallow note {note} on beat {beat}."))
+        (true, false) => events.push((beat, 1, "Next: hum note {note} {way} on beat {beat}."))
+        else => {}
+      }
+    }
+
+    game = after
+  }
+
+  events.sorted().first()?.2 else "Next: let the notes fly."
 }
 
 test "a hint says what a plain version does" (seed: u8, luck: u64) {

@@ -83,23 +83,37 @@ fn hint_for(arguments: Str) -> List<Text> {
   result.stdout.lines().map(line => copy line)
 }
 
-test "a hint says whether the game is on course" with scenarios {
+test "a hint says whether the game is on course, and what to do next" with scenarios {
   with_tool(() => {
-    expect hint_for("5") == ["On course. Beats to go: 14."]
-    expect hint_for("5 'RDL .'") == ["Off course since beat 2. Beats to go: 11. Beats wasted: 1."]
-    expect hint_for("1 .drd....d.....") == ["On course. Beats to go: 0."]
+    expect hint_for("5") == ["On course. Beats to go: 14.", "Next: swallow note 1 on beat 1."]
+    expect hint_for("5 'RDL .'") == [
+      "Off course since beat 2. Beats to go: 11. Beats wasted: 1.",
+      "Next: swallow note 3 on beat 6.",
+    ]
+    expect hint_for("1 .drd....")
+      == ["On course. Beats to go: 6.", "Next: hum note 1 left on beat 9."]
+    expect hint_for("1 .drd....d....") == ["On course. Beats to go: 1.", "Next: let the notes fly."]
+    expect hint_for("1 .drd....d.....") == ["On course. Beats to go: 0.", "The turtle is asleep."]
   })
 }
 
 test "a hint says where a game was lost, and goes on from the beat before" with scenarios {
   with_tool(() => {
-    expect hint_for("7 'DDR ..r.'")
-      == ["Lost on beat 5. Go back to 'ddr.'.", "On course. Beats to go: 15."]
+    expect hint_for("7 'DDR ..r.'") == [
+      "Lost on beat 5. Go back to 'ddr.'.",
+      "On course. Beats to go: 15.",
+      "Next: swallow note 1 on beat 7.",
+    ]
     expect hint_for("3 .l.d") == [
       "Lost on beat 3. Go back to '.l'.",
       "Off course since beat 1. Beats to go: 20. Beats wasted: 3.",
+      "Next: swallow note 3 on beat 3.",
     ]
-    expect hint_for("21 .") == ["Lost on beat 1. Start again.", "On course. Beats to go: 18."]
+    expect hint_for("21 .") == [
+      "Lost on beat 1. Start again.",
+      "On course. Beats to go: 18.",
+      "Next: swallow note 3 on beat 1.",
+    ]
 
     // The turtle is only startled on beat 4.
     expect hint_for("1 ..")[0] == "Lost on beat 2. Go back to '.'."

@@ -54,6 +54,9 @@ fn game_after(puzzle: Puzzle, beats: [Beat], count: Int) -> Game {
   if count == 0 { puzzle.start } else { beats[count - 1].game }
 }
 
+// Returns the position after so many beats.
+pub fn Story.position(self, count: Size) -> Game { game_after(@puzzle, @beats, count) }
+
 pub fn Story.latest(self) -> Game { game_after(@puzzle, @beats, @beats.size) }
 
 fn Story.play(edit self, hand: Hand, move: Move) {
