@@ -30,7 +30,7 @@ None.
 - A note that has to queue is drawn in one of the eel's cheeks, until it's its turn to go down.
 - An echo is drawn in the middle of its square, unless another note is on that square too. Then it moves aside, within the square, so that each numeral and all the ripples show.
 - A hint names the ending's first swallow or hum. On one beat, a swallow comes before a hum, and the lower note first. A hum's way is the way that the tail points on that beat, even at a wall.
-- `--show` takes a whole number of any size, from 1 up.
+- `--show` takes a whole number of any size, from 1 up. Like a seed, it may have a plus sign.
 - A hint that's refused, or whose slate can't be written, prints nothing on standard output. It says why on standard error, as `play` does. If its lines can't be printed, it exits with 3.
 - On a hint's slate, the beats that aren't kept come before the yellow ones, so two panels may have the same number.
 - The heading of a hint's slate names the beat to go back to, and not the moves, which might not fit.

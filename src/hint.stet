@@ -1,18 +1,20 @@
 // Advice for a player who's stuck: where the game went wrong, and what to do next.
 import ./cue { Cue }
 import ./solver
-import ./story { Story }
+import ./story { Beat, Story }
 
-// It doesn't hold the solver's ending, so nothing that's made from it can give that away.
+// It holds no more of the solver's ending than was asked for, so nothing that's made from it can
+// give the rest away.
 pub type Hint {
   pub readonly played: Story,
   pub readonly kept: Size,               // how many of the played beats are worth keeping
   pub readonly to_go: Size,              // the length of the solver's ending, after those
   pub readonly off_course_since: Size?,  // the first kept beat that ruled out the fewest beats
   pub readonly next: Cue?,               // the ending's first swallow or hum
+  pub readonly shown: List<Beat>,        // the ending's first beats
 }
 
-pub fn Hint.new(take played: Story) -> Hint {
+pub fn Hint.new(take played: Story, most_shown: Size) -> Hint {
   var solved = copy played, kept = played.beats.size
   if not solved.finish() {
     kept = played.moves_worth_keeping()
@@ -23,7 +25,14 @@ pub fn Hint.new(take played: Story) -> Hint {
   off_course_since = first_off_course(played, kept)
   ending = solved.beats[kept..]
   next = cue.first_in(played.position(kept), kept, ending)
-  Hint { played, kept, to_go: ending.size, off_course_since, next }
+  Hint {
+    played,
+    kept,
+    to_go: ending.size,
+    off_course_since,
+    next,
+    shown: ending.first_items(most_shown),
+  }
 }
 
 // Returns the first of the kept beats after which the cave couldn't be won in its fewest. However
@@ -45,6 +54,11 @@ pub fn Hint.lines(self) -> List<Text> {
   if @loss("'{kept_moves}'") is some(line) { lines.push(line) }
   lines.push(@course())
   lines.push(@next_step())
+  if not @shown.is_empty() {
+    gap = if @kept == 0 { "" } else { " " }
+    lines.push("Play: '{kept_moves}{gap}{story.letters_of(@shown)}'")
+  }
+
   lines
 }
 

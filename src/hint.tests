@@ -17,7 +17,7 @@ pub fn stray(seed: Int, luck: u64) -> Story {
 }
 
 // Goes by the ticket's words, and solves the game afresh after every beat.
-fn plain_lines(played: Story) -> List<Text> {
+fn plain_lines(played: Story, show: Int) -> List<Text> {
   level = played.puzzle
   games = [level.start] + played.beats.map(beat => beat.game)
   endings = games.map(game => solver.shortest_ending(level.cave, game))
@@ -42,6 +42,15 @@ fn plain_lines(played: Story) -> List<Text> {
   }
 
   lines.push(plain_next(level, games[kept], kept, ending))
+  if show > 0 and games[kept].mood() != :asleep {
+    for at, move in ending {
+      if at == 0 and kept > 0 { moves.add(" ") }
+      if at < show { moves.push_char(move.letter) }
+    }
+
+    lines.push("Play: '{moves}'")
+  }
+
   lines
 }
 
@@ -73,8 +82,33 @@ fn plain_next(level: Puzzle, start: Game, kept: Int, ending: [Move]) -> Text {
   events.sorted().first()?.2 else "Next: let the notes fly."
 }
 
-test "a hint says what a plain version does" (seed: u8, luck: u64) {
+test "a hint says what a plain version does" (seed: u8, luck: u64, show: u8) {
   set_time_limit(120s)
   played = stray(seed, luck)
-  expect Hint(played).lines() == plain_lines(played)
+  expect Hint(played, show).lines() == plain_lines(played, show)
+}
+
+test "playing each Play line wins in just the beats that the first hint said" (
+  seed: u8,
+  luck: u64,
+) {
+  set_time_limit(120s)
+  var game = stray(seed, luck), rng = random.new(luck)
+  first = Hint(game, 0)
+  promised = first.kept + first.to_go
+  while game.latest().mood() != :asleep {
+    show = rng.between(1, 4)
+    hint = Hint(game, show)
+    expect hint.kept + hint.to_go == promised
+
+    // What it said would come next stays so, until it has happened.
+    if first.next is some(next) and hint.kept < next.beat { expect hint.next == next }
+
+    lines = hint.lines()
+    moves = lines[lines.size - 1].strip_prefix("Play: '") else panic("no Play line")
+    game = story.replay(game.puzzle, moves.trim_suffix("'"))
+    expect game.beats.size == min(hint.kept + show, promised)
+  }
+
+  expect game.beats.size == promised
 }

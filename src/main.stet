@@ -9,15 +9,36 @@ import ./story { Story }
 // The Eel's Lullaby. Swallow the echoes and hum them out, so that the turtle hears 1, 2 and then 3.
 // MOVES has a letter for each beat: u, d, l or r to glide, or a period to lie still.
 type Command =
-  | play(seed: Int, moves: Text?, Output)   // draw your moves on a slate
+  | play(seed: Int, moves: Text?, Output)  // draw your moves on a slate
   | solve(seed: Int, moves: Text?, Output)  // draw your moves, and the shortest ending in yellow
-  | hint(seed: Int, moves: Text?)           // say where you went wrong, and what to do next
+  | hint(seed: Int, moves: Text?, HintOptions)  // say where you went wrong, and what to do next
 
 data Output {
   out: cli.File?,  // save the SVG slate here instead of printing it
 }
 
+data HintOptions {
+  show: MoveCount?,  // also show the next N moves of the shortest ending
+}
+
+// A number that's too large for a Size asks for the whole ending, as any large one does.
+data MoveCount { count: Size }
+
+MoveCount is Shown {
+  fn text(self) -> Text { "{@count}" }
+}
+
+MoveCount is FromText {
+  misfit = "must be a whole number from 1 up"
+
+  fn read(text: Str) -> MoveCount? {
+    count = try text.trim_prefix("+").parse_size_clamped()
+    if count >= 1 { MoveCount { count } } else { none }
+  }
+}
+
 Command is cli.Cli
+HintOptions is cli.Cli { show as "--show N" }
 Output is cli.Cli { out as "-o --out" }
 
 type Failure = bad_move(Text) | no_ending(Text) | write_failed(Text)
@@ -50,8 +71,8 @@ fn draw(seed: Int, game: Story, output: Output) {
   io.print_error(verdict)
 }
 
-fn give_hint(game: Story) {
-  advice = Hint(game)
+fn give_hint(game: Story, options: HintOptions) {
+  advice = Hint(game, options.show?.count else 0)
   io.write_stdout(advice.lines().join("\n") + "\n") catch e {
     fail Failure.write_failed("couldn't print the hint: {e.text()}")
   }
@@ -65,7 +86,7 @@ fn run(command: Command) {
       finish(edit game)
       draw(seed, game, output)
     }
-    :hint(seed, moves) => give_hint(story_of(seed, moves))
+    :hint(seed, moves, options) => give_hint(story_of(seed, moves), options)
   }
 }
 

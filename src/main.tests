@@ -121,6 +121,30 @@ test "a hint says where a game was lost, and goes on from the beat before" with 
   })
 }
 
+test "a hint shows as many moves as it's asked for, if the ending has that many" with scenarios {
+  with_tool(() => {
+    expect hint_for("5 'RDL .' --show 3") == hint_for("5 rdl.") + ["Play: 'rdl. uu.'"]
+    expect hint_for("7 ddr..r. --show 2") == hint_for("7 ddr..r.") + ["Play: 'ddr. rr'"]
+    expect hint_for("21 . --show 1") == hint_for("21 .") + ["Play: 'd'"]
+    for many in ["6", "+6", "99", "9".repeat(30)] {
+      expect hint_for("1 .drd.... --show {many}")
+        == hint_for("1 .drd....") + ["Play: '.drd.... d.....'"]
+    }
+
+    expect hint_for("5 rdl.uu......... --show 2")
+      == ["Off course since beat 2. Beats to go: 0. Beats wasted: 1.", "The turtle is asleep."]
+  })
+}
+
+test "--show only takes a whole number from 1 up" with scenarios {
+  with_tool(() => {
+    for count in ["0", "00", "-1", "1.5", "1e3", "two", "+", "''", "' 1'"] {
+      expect run_command("hint 5 --show {count}")
+        == refusal(2, "--show must be a whole number from 1 up (see --help)")
+    }
+  })
+}
+
 test "a hint refuses what play does" with scenarios {
   with_tool(() => {
     for arguments in ["1 .u", "1 l", "1 .....", "1 dx", "one", "9223372036854775808"] {
