@@ -5,6 +5,7 @@ import random { Rng }
 pub const slate: Literal = "#232e2f"
 pub const white: Literal = "#f1f0e6"
 pub const yellow: Literal = "#ffdf5e"
+pub const orange: Literal = "#ff8a2b"
 
 pub data Point { x: F64, y: F64 }
 

@@ -215,3 +215,22 @@ pub fn quaver(note: Note, at: Point, is_in_turn: Bool) -> Html {
     <g class='{kind}' transform='translate({at})' stroke='{color}'><ellipse rx='4.5' ry='3.2' transform='rotate(-20)' fill='{color}'/><path d='M4.5 -1V-16q1 5 6 7'/>{cross}</g>
     """
 }
+
+// A line through the whole cave, on the diagonal that's clear of the turtle.
+pub fn strike(edit rng: Rng, turtle: Square) -> Html {
+  (right, bottom) = (F64(cave.width) * square_size, F64(cave.height) * square_size)
+  (from_y, to_y) = if (turtle.x == 0) == (turtle.y < cave.height / 2) {
+    (bottom, 0.0)
+  } else {
+    (0.0, bottom)
+  }
+
+  line = stroke(edit rng, Point { x: 0.0, y: from_y }, Point { x: right, y: to_y })
+  "<path class='strike' d='{line}' stroke='{chalk.orange}' stroke-width='3'/>"
+}
+
+// The path of a line that's drawn by hand, and so isn't quite straight.
+fn stroke(edit rng: Rng, from: Point, to: Point) -> Text {
+  middle = Point { x: (from.x + to.x) / 2.0, y: (from.y + to.y) / 2.0 }
+  "M{from}Q{middle.shaken(edit rng, from.distance_to(to) / 40.0)} {to}"
+}

@@ -62,6 +62,12 @@ pub fn Hint.lines(self) -> List<Text> {
   lines
 }
 
+// Says how the game stands. It has no moves in it, so it fits on a slate however long the game is.
+pub fn Hint.verdict(self) -> Text {
+  if @loss("beat {@kept}") is some(loss) { return "{loss} {@course()}" }
+  if @to_go == 0 { @played.verdict() } else { @course() }
+}
+
 // Returns none unless the game is lost. `place` is what to call the last kept position.
 fn Hint.loss(self, place: Str) -> Text? {
   if @kept == @played.beats.size { return none }

@@ -43,6 +43,7 @@ table strokes(letter: Char) -> (Str, Int) {
   '.'  => ("M1 -.5v.4", 2)
   ','  => ("M2 -1L0 3", 2)
   '\'' => ("M1.5 -16L.5 -12", 1)
+  ':'  => ("M1 -8.5v.4M1 -.5v.4", 2)
   '-'  => ("M0 -6H7", 7)
   '!'  => ("M1 -16V-5M1 -.5v.4", 2)
   ' '  => ("", 4)

@@ -2,7 +2,7 @@ import random
 import ./svg
 
 // The question mark stands in for any character that has no strokes of its own.
-const alphabet = "abcdefghijklmnopqrstuvwxyz0123456789.,'-!?"
+const alphabet = "abcdefghijklmnopqrstuvwxyz0123456789.,:'-!?"
 
 fn written(line: Str) -> List<svg.Element> {
   var rng = random.new(0)

@@ -19,6 +19,7 @@ data Output {
 
 data HintOptions {
   show: MoveCount?,  // also show the next N moves of the shortest ending
+  out: cli.File?,    // also save an SVG slate of the hint here
 }
 
 // A number that's too large for a Size asks for the whole ending, as any large one does.
@@ -38,7 +39,7 @@ MoveCount is FromText {
 }
 
 Command is cli.Cli
-HintOptions is cli.Cli { show as "--show N" }
+HintOptions is cli.Cli { show as "--show N", out as "-o --out" }
 Output is cli.Cli { out as "-o --out" }
 
 type Failure = bad_move(Text) | no_ending(Text) | write_failed(Text)
@@ -62,17 +63,26 @@ fn finish(edit game: Story) {
   }
 }
 
-fn draw(seed: Int, game: Story, output: Output) {
-  verdict = game.verdict()
-  io.save_or_print(output.out?.path(), add => slate.draw(seed, game, verdict, add)) catch e {
+fn write_slate(out: Path?, fill: fn(fn([u8]) fails io.Error) fails io.Error) {
+  io.save_or_print(out, fill) catch e {
     fail Failure.write_failed("couldn't write the slate: {e.text()}")
   }
+}
 
+fn draw(seed: Int, game: Story, output: Output) {
+  verdict = game.verdict()
+  write_slate(output.out?.path(), add => slate.draw(seed, game, verdict, add))
   io.print_error(verdict)
 }
 
-fn give_hint(game: Story, options: HintOptions) {
+fn give_hint(seed: Int, game: Story, options: HintOptions) {
   advice = Hint(game, options.show?.count else 0)
+
+  // The slate goes first, so that no lines are printed if it can't be written.
+  if options.out is some(file) {
+    write_slate(file.path(), add => slate.draw_hint(seed, advice, add))
+  }
+
   io.write_stdout(advice.lines().join("\n") + "\n") catch e {
     fail Failure.write_failed("couldn't print the hint: {e.text()}")
   }
@@ -86,7 +96,7 @@ fn run(command: Command) {
       finish(edit game)
       draw(seed, game, output)
     }
-    :hint(seed, moves, options) => give_hint(story_of(seed, moves), options)
+    :hint(seed, moves, options) => give_hint(seed, story_of(seed, moves), options)
   }
 }
 

@@ -148,8 +148,22 @@ test "--show only takes a whole number from 1 up" with scenarios {
 test "a hint refuses what play does" with scenarios {
   with_tool(() => {
     for arguments in ["1 .u", "1 l", "1 .....", "1 dx", "one", "9223372036854775808"] {
-      refused = run_command("hint {arguments}")
+      refused = run_command("hint {arguments} -o slate.svg")
       expect refused.exit_code == 2 and refused == run_command("play {arguments}")
     }
+
+    expect run_command("hint 1 --show 0 -o slate.svg").exit_code == 2
+    expect read_file("slate.svg") is none
+  })
+}
+
+test "a hint's lines are printed once its slate is saved, and not if it can't be" with scenarios {
+  with_tool(() => {
+    expect hint_for("7 ddr..r. --show 2 -o slate.svg") == hint_for("7 ddr..r. --show 2")
+    slate = read_file("slate.svg") else panic("no slate")
+    expect slate.contains("Lost on beat 5.") and slate.count("<g class='panel'") == 1 + 7 + 2
+
+    expect run_command("hint 1 -o missing/slate.svg")
+      == refusal(3, "couldn't write the slate: \"missing/slate.svg\": no such file or folder")
   })
 }

@@ -11,6 +11,9 @@ import ./spacing
 pub const width = 325
 pub const height = 275
 
+// What a hint adds to a panel, in orange chalk.
+pub data Remarks { is_struck: Bool = false }
+
 // Each panel refers to one drawing of the walls, which has to be among the file's definitions.
 pub fn shared_walls(edit rng: Rng, room: Cave) -> Html {
   walls = figures.walls(edit rng, room)
@@ -18,7 +21,13 @@ pub fn shared_walls(edit rng: Rng, room: Cave) -> Html {
 }
 
 // Above the cave are the caption, and a stave with the notes that have reached the turtle.
-pub fn draw(edit rng: Rng, room: Cave, game: Game, caption: Str) -> Html {
+pub fn draw(
+  edit rng: Rng,
+  room: Cave,
+  game: Game,
+  caption: Str,
+  remarks: Remarks = Remarks {},
+) -> Html {
   var parts: List<Html> = [
     "<use href='#walls'/>",
     lettering.write(edit rng, caption, 0.0, -22.0, 1.0),
@@ -26,6 +35,10 @@ pub fn draw(edit rng: Rng, room: Cave, game: Game, caption: Str) -> Html {
     figures.turtle(room.turtle, game.mood()),
     figures.eel_figure(game.eel),
   ]
+
+  // Remarks go over the eel, which is opaque, and under the notes, so that they hide none.
+  if remarks.is_struck { parts.push(figures.strike(edit rng, room.turtle)) }
+
   middles = spacing.middles(game.eel, game.notes)
   for note, place in game.notes { parts.push(draw_note(edit rng, note, place, middles[note])) }
   "<g transform='translate(22 52)'>{parts}</g>"

@@ -229,6 +229,29 @@ fn expect_number(mark: Element, grid: Grid, note: Int) {
   expect numeral.get("stroke") != disc.get("fill")
 }
 
+// Returns the panel's remarks, once it has checked that they're over the eel and under each note.
+pub fn remarks_in(drawing: Element) -> List<Element> {
+  layers = drawing.select(each => is_orange(each) or eel_and_notes.has(each.get("class")))
+  remarks = layers[1..layers.size - 3]
+  expect layers[0].get("class") == "eel" and layers.count(is_orange) == remarks.size
+  expect remarks.all(remark => is_orange(remark) and remark.get("fill") is "" | "none")
+  remarks
+}
+
+fn is_orange(element: Element) -> Bool { element.get("stroke") == "#ff8a2b" }
+
+// One thin line from corner to corner of the cave, which misses the turtle's square.
+pub fn expect_strike(drawing: Element, strike: Element, room: Cave) {
+  grid = Grid { frame: walls_in(drawing).frame }
+  [from, to] = strike.spots() else panic("a strike is one line")
+  expect grid.gap(from, to) > 8.0 and strike.number("stroke-width") <= 3.0
+  for step in 1..50 {
+    share = F64(step) / 50.0
+    spot = Spot { x: from.x + share * (to.x - from.x), y: from.y + share * (to.y - from.y) }
+    expect grid.square_under(spot) is some(under) and under != room.turtle
+  }
+}
+
 fn panel_of(edit rng: Rng, room: Cave, game: Game) -> Element {
   walls = shared_walls(edit rng, room)
   drawing = draw(edit rng, room, game, "")

@@ -2,20 +2,43 @@
 import markup
 import random { Rng }
 import ./chalk { Point }
+import ./hint { Hint }
 import ./lettering
-import ./panel
+import ./panel { Remarks }
+import ./puzzle { Puzzle }
 import ./rules
-import ./story { Story }
+import ./story { Beat, Story }
 
 const most_columns = 4
 const margin = 50
 const width = most_columns * panel.width + 2 * margin
 const heading_height = 190
 
-// Passes the file to `add` a piece at a time, since a long game makes a large one.
+// What one panel shows. Number 0 is the start, which has no beat.
+data Scene { number: Size, beat: Beat?, remarks: Remarks = Remarks {} }
+
 pub fn draw<E>(seed: Int, story: Story, verdict: Str, add: fn([u8]) fails E) {
-  // The first panel shows the start. When there are only a few, they're drawn larger.
-  count = story.beats.size + 1
+  lay_out(seed, story.puzzle, verdict, scenes_of(story), add)
+}
+
+pub fn draw_hint<E>(seed: Int, hint: Hint, add: fn([u8]) fails E) {
+  var scenes = scenes_of(hint.played)
+  for edit scene in scenes[hint.kept + 1..] { scene.remarks.is_struck = true }
+  for at, beat in hint.shown { scenes.push(Scene { number: hint.kept + at + 1, beat }) }
+  lay_out(seed, hint.played.puzzle, hint.verdict(), scenes, add)
+}
+
+fn scenes_of(story: Story) -> List<Scene> {
+  List.filled_by(story.beats.size + 1, number => Scene {
+    number,
+    beat: story.beats.get(number - 1),
+  })
+}
+
+// Passes the file to `add` a piece at a time, since a long game makes a large one.
+fn lay_out<E>(seed: Int, puzzle: Puzzle, verdict: Str, scenes: [Scene], add: fn([u8]) fails E) {
+  // When there are only a few panels, they're drawn larger.
+  count = scenes.size
   columns = if count <= 4 { min(count, 2) } else if count <= 9 { 3 } else { most_columns }
   zoom = F64(most_columns) / F64(max(columns, 2))
   height =
@@ -23,16 +46,13 @@ pub fn draw<E>(seed: Int, story: Story, verdict: Str, add: fn([u8]) fails E) {
   left = F64(width) / 2.0 - zoom * F64(columns * panel.width) / 2.0
 
   var rng = random.stream(seed, 1)
-  walls = panel.shared_walls(edit rng, story.puzzle.cave)
+  walls = panel.shared_walls(edit rng, puzzle.cave)
   add(blank(height, "The Eel's Lullaby, cave {seed}", walls).xml())
   add(heading(edit rng, seed, verdict).xml())
-  for number in 0..count {
-    corner = Point {
-      x: F64(number % columns * panel.width),
-      y: F64(number / columns * panel.height),
-    }
+  for at, scene in scenes {
+    corner = Point { x: F64(at % columns * panel.width), y: F64(at / columns * panel.height) }
 
-    drawing = draw_beat(edit rng, story, number, corner)
+    drawing = draw_scene(edit rng, puzzle, scene, corner)
     placed: Html = "<g class='panel' transform='translate({left} {heading_height}) scale({zoom})'>{drawing}</g>\n"
     add(placed.xml())
   }
@@ -40,10 +60,10 @@ pub fn draw<E>(seed: Int, story: Story, verdict: Str, add: fn([u8]) fails E) {
   add("</svg>\n")
 }
 
-fn draw_beat(edit rng: Rng, story: Story, number: Size, corner: Point) -> Html {
-  beat = story.beats.get(number - 1)
+fn draw_scene(edit rng: Rng, puzzle: Puzzle, scene: Scene, corner: Point) -> Html {
+  Scene { number, beat, remarks } = scene
   caption = if beat is some(played) { "{number}. {played.move.name}" } else { "start" }
-  drawing = panel.draw(edit rng, story.puzzle.cave, beat?.game else story.puzzle.start, caption)
+  drawing = panel.draw(edit rng, puzzle.cave, beat?.game else puzzle.start, caption, remarks)
 
   // It's moved before it's chalked, so that each panel gets a different part of the grain.
   moved: Html = "<g transform='translate({corner})'>{drawing}</g>"

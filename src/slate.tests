@@ -123,7 +123,10 @@ test "the heading and the panels are in reading order, apart, and all on the sla
   // The layout changes at 2, 5 and 10 panels.
   beats = each(0..18)
   game = story.replay(puzzle.from_seed(1), ("dr" + ".".repeat(16))[..beats])
-  page = svg.parse(file_of(Int.min_value(), game))
+  expect_laid_out(svg.parse(file_of(Int.min_value(), game)), beats + 1)
+}
+
+fn expect_laid_out(page: Element, panel_count: Int) {
   board = page.only(each => each.name == "rect" and each.get("fill") == chalk.slate)
   (left, top) = (board.number("x"), board.number("y"))
   (right, bottom) = (left + board.number("width"), top + board.number("height"))
@@ -134,7 +137,7 @@ test "the heading and the panels are in reading order, apart, and all on the sla
     and bottom < page.number("height")
 
   boxes = page.select(is_chalked).map(bounds_of)
-  expect boxes.size == beats + 2
+  expect boxes.size == panel_count + 1
   for at, box in boxes {
     expect left < box.left and box.right < right and top < box.top and box.bottom < bottom
     expect boxes[..at].all(earlier => earlier.is_before(box))
@@ -157,4 +160,82 @@ test "the heading names the cave, and says how the game stands" {
   game = story.replay(puzzle.from_seed(-1), "..")
   lines = svg.parse(file_of(-1, game)).select(is_chalked)[0].children
   expect lines[1].get("aria-label") == "cave -1" and lines[2].get("aria-label") == game.verdict()
+}
+
+fn page_of(seed: Int, hint: Hint) -> Element {
+  var file = List<u8>()
+  draw_hint(seed, hint, piece => file.extend(piece))
+  svg.parse(file.utf8() else panic("not UTF-8"))
+}
+
+fn caption_of(drawing: Element) -> Element {
+  drawing.select(each => each.get("aria-label") != "")[0]
+}
+
+// The shown beats are played out from the hint's Play line, as a player would.
+fn expect_hint_drawn(seed: Int, played: Story, show: Size) {
+  advice = Hint(played, show)
+  (level, kept, lines) = (played.puzzle, advice.kept, advice.lines())
+  moves = lines[lines.size - 1].strip_prefix("Play: '") else ""
+  onward = story.replay(level, moves.trim_suffix("'"))
+  page = page_of(seed, advice)
+  expect_laid_out(page, 1 + played.beats.size + min(show, advice.to_go))
+
+  for at, drawing in panels_in(page) {
+    is_shown = at > played.beats.size
+    number = if is_shown { kept + at - played.beats.size } else { at }
+    game = if is_shown { onward } else { played }
+    panel.expect_position(drawing, level.cave, game.position(number))
+
+    caption = caption_of(drawing)
+    expect caption.get("aria-label")
+      == if at == 0 { "start" } else { "{number}. {game.beats[number - 1].move.name}" }
+    expect caption.get("color") == if is_shown { "#ffdf5e" } else { "#f1f0e6" }
+
+    var remarks = panel.remarks_in(drawing)
+    if at > kept and not is_shown { panel.expect_strike(drawing, remarks.remove(0), level.cave) }
+    expect remarks.is_empty()
+  }
+}
+
+test "a hint's slate has each beat that was played, and then just those asked for" (
+  seed: u8,
+  luck: u64,
+  show: u8,
+) {
+  set_time_limit(120s)
+  expect_hint_drawn(seed, hint.stray(seed, luck), show % 5)
+}
+
+test "a hint's slate is right for lost, won and unplayed games" {
+  (seed, moves) = each(
+    (7, "ddr..r."),
+    (3, ".l.d"),
+    (21, "."),
+    (1, "...."),
+    (1, ".drd...."),
+    (1, ".drd....d...."),
+    (5, ""),
+    (5, "rdl.uu........."),
+  )
+  expect_hint_drawn(seed, story.replay(puzzle.from_seed(seed), moves), each(0, 2, 99))
+}
+
+test "the heading of a hint's slate says how the game stands" {
+  (seed, moves, verdict) = each(
+    (5, "", "On course. Beats to go: 14."),
+    (5, "rdl.", "Off course since beat 2. Beats to go: 11. Beats wasted: 1."),
+    (7, "ddr..r.", "Lost on beat 5. Go back to beat 4. On course. Beats to go: 15."),
+    (21, ".", "Lost on beat 1. Start again. On course. Beats to go: 18."),
+    (5, "rdl.uu.........", "The turtle is asleep after 15 beats. It can be done in 14."),
+  )
+  page = page_of(seed, Hint(story.replay(puzzle.from_seed(seed), moves), 99))
+  expect page.select(is_chalked)[0].children[2].get("aria-label") == verdict
+}
+
+test "the heading of a long, lost game fits on the slate" {
+  verdict = "Lost on beat 100000. Go back to beat 100000. Off course since beat 20. Beats to go: 40. Beats wasted: 100000."
+  var file = List<u8>()
+  draw(1, story.replay(puzzle.from_seed(1), ""), verdict, piece => file.extend(piece))
+  expect_laid_out(svg.parse(file.utf8() else panic("not UTF-8")), 1)
 }
