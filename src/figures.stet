@@ -229,6 +229,25 @@ pub fn strike(edit rng: Rng, turtle: Square) -> Html {
   "<path class='strike' d='{line}' stroke='{chalk.orange}' stroke-width='3'/>"
 }
 
+// It goes between a caption's tails and the hatching of the cave's roof.
+pub fn underline(edit rng: Rng, length: F64) -> Html {
+  line = stroke(edit rng, Point { x: -2.0, y: -14.0 }, Point { x: length + 2.0, y: -14.0 })
+  "<path class='underline' d='{line}' stroke='{chalk.orange}' stroke-width='3'/>"
+}
+
+// It reaches nearly to the square's corners, so that it shows around a note that's on top of it.
+pub fn cross(edit rng: Rng, square: Square) -> Html {
+  middle = middle_of(square)
+  var lines = ""
+  for aside in [-16.0, 16.0] {
+    lines.add(
+      stroke(edit rng, offset(middle, :left, 16.0, aside), offset(middle, :right, 16.0, aside))
+    )
+  }
+
+  "<path class='cross' d='{lines}' stroke='{chalk.orange}' stroke-width='3'/>"
+}
+
 // The path of a line that's drawn by hand, and so isn't quite straight.
 fn stroke(edit rng: Rng, from: Point, to: Point) -> Text {
   middle = Point { x: (from.x + to.x) / 2.0, y: (from.y + to.y) / 2.0 }

@@ -52,6 +52,11 @@ table strokes(letter: Char) -> (Str, Int) {
 
 const letter_gap = 3.4
 
+// Returns how far a line reaches, at size 1.
+pub fn width_of(line: Str) -> F64 {
+  line.char_list().sum(letter => F64(strokes(letter.lower_ascii()).1) + letter_gap) - letter_gap
+}
+
 // Writes a line in small letters, starting at (x, y) on its baseline. At size 1 it's 16 high.
 pub fn write(edit rng: Rng, line: Str, x: F64, y: F64, size: F64) -> Html {
   var letters = List<Html>(), left = 0.0

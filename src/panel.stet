@@ -1,7 +1,7 @@
 // One beat of a game, as a panel of the slate.
 import markup
 import random { Rng }
-import ./cave { Cave }
+import ./cave { Cave, Square }
 import ./chalk { Point }
 import ./figures
 import ./lettering
@@ -12,7 +12,7 @@ pub const width = 325
 pub const height = 275
 
 // What a hint adds to a panel, in orange chalk.
-pub data Remarks { is_struck: Bool = false }
+pub data Remarks { is_struck: Bool = false, is_underlined: Bool = false, cross: Square? = none }
 
 // Each panel refers to one drawing of the walls, which has to be among the file's definitions.
 pub fn shared_walls(edit rng: Rng, room: Cave) -> Html {
@@ -38,6 +38,11 @@ pub fn draw(
 
   // Remarks go over the eel, which is opaque, and under the notes, so that they hide none.
   if remarks.is_struck { parts.push(figures.strike(edit rng, room.turtle)) }
+  if remarks.is_underlined {
+    parts.push(figures.underline(edit rng, lettering.width_of(caption)))
+  }
+
+  if remarks.cross is some(square) { parts.push(figures.cross(edit rng, square)) }
 
   middles = spacing.middles(game.eel, game.notes)
   for note, place in game.notes { parts.push(draw_note(edit rng, note, place, middles[note])) }

@@ -252,9 +252,52 @@ pub fn expect_strike(drawing: Element, strike: Element, room: Cave) {
   }
 }
 
-fn panel_of(edit rng: Rng, room: Cave, game: Game) -> Element {
+// A line as long as the caption, between that and the cave.
+pub fn expect_underline(drawing: Element, line: Element, caption: Element) {
+  grid = Grid { frame: walls_in(drawing).frame }
+  [from, to] = line.spots() else panic("an underline is one line")
+  ink = caption.spots()
+  expect from.y == to.y and from.y < grid.frame.origin.y
+  expect ink.all(spot => from.x < spot.x < to.x and spot.y < from.y)
+  expect [from, to].all(end => ink.any(spot => grid.gap(spot, end) < 0.5))
+}
+
+// Two lines that cross in the middle of the square and stay on it. The notes leave some of its tips
+// showing.
+pub fn expect_cross(drawing: Element, cross: Element, square: Square) {
+  grid = Grid { frame: walls_in(drawing).frame }
+  tips = cross.spots()
+  expect cross.strokes().size == 2 and tips.all(tip => grid.square_under(tip) == square)
+  for line in cross.strokes() {
+    middle = Spot { x: (line[0].x + line[1].x) / 2.0, y: (line[0].y + line[1].y) / 2.0 }
+    expect grid.gap(middle, grid.middle(square)) < 0.01
+  }
+
+  for at, tip in tips { expect tips[..at].all(other => grid.gap(tip, other) > 0.5) }
+
+  notes = drawing.select(mark => mark.get("class") is "echo" | "bead")
+  expect tips.count(tip => not notes.any(mark => covers(mark, tip))) >= 2
+}
+
+test "a cross hides no note, and still shows, on a crowded square" {
+  sketch = "T......\n..abcd."
+  room = cave_in(sketch)
+  var rng = random.new(0)
+  crowd = each(1, 2, 3)
+  echoes = [
+    (at(1, 1), each(Direction.all)),
+    (at(if crowd > 1 { 1 } else { 4 }, 1), Direction.up),
+    (at(if crowd > 2 { 1 } else { 5 }, 1), Direction.left),
+  ]
+  game = Game.new(sketches.eel_in(sketch), echoes)
+  drawing = panel_of(edit rng, room, game, Remarks { cross: at(1, 1) })
+  expect_position(drawing, room, game)
+  expect_cross(drawing, remarks_in(drawing)[0], at(1, 1))
+}
+
+fn panel_of(edit rng: Rng, room: Cave, game: Game, remarks: Remarks = Remarks {}) -> Element {
   walls = shared_walls(edit rng, room)
-  drawing = draw(edit rng, room, game, "")
+  drawing = draw(edit rng, room, game, "", remarks)
   svg.parse("<svg><defs>{walls.xml()}</defs>{drawing.xml()}</svg>").children[1]
 }
 

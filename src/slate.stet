@@ -24,6 +24,8 @@ pub fn draw<E>(seed: Int, story: Story, verdict: Str, add: fn([u8]) fails E) {
 pub fn draw_hint<E>(seed: Int, hint: Hint, add: fn([u8]) fails E) {
   var scenes = scenes_of(hint.played)
   for edit scene in scenes[hint.kept + 1..] { scene.remarks.is_struck = true }
+  if hint.off_course_since is some(beat) { scenes[beat].remarks.is_underlined = true }
+  scenes[hint.kept].remarks.cross = hint.next?.square
   for at, beat in hint.shown { scenes.push(Scene { number: hint.kept + at + 1, beat }) }
   lay_out(seed, hint.played.puzzle, hint.verdict(), scenes, add)
 }

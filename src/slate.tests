@@ -172,6 +172,16 @@ fn caption_of(drawing: Element) -> Element {
   drawing.select(each => each.get("aria-label") != "")[0]
 }
 
+// Has the solver play on to the beat that the Next line names, and finds the mouth or the tail.
+fn square_named(played: Story, kept: Size, lines: [Text]) -> Square? {
+  line = try lines.first_where(each => each.contains(" note "))
+  words = line.trim_suffix(".").words().list()
+  beat = words[words.size - 1].to_int() else panic("no beat")
+  var game = story.replay(played.puzzle, story.letters_of(played.beats[..kept]))
+  expect game.finish()
+  game.position(beat).eel.body[if words[1] == "swallow" { 0 } else { 3 }]
+}
+
 // The shown beats are played out from the hint's Play line, as a player would.
 fn expect_hint_drawn(seed: Int, played: Story, show: Size) {
   advice = Hint(played, show)
@@ -194,6 +204,14 @@ fn expect_hint_drawn(seed: Int, played: Story, show: Size) {
 
     var remarks = panel.remarks_in(drawing)
     if at > kept and not is_shown { panel.expect_strike(drawing, remarks.remove(0), level.cave) }
+    if not is_shown and lines.any(line => line.starts_with("Off course since beat {at}.")) {
+      panel.expect_underline(drawing, remarks.remove(0), caption)
+    }
+
+    if at == kept and square_named(played, kept, lines) is some(square) {
+      panel.expect_cross(drawing, remarks.remove(0), square)
+    }
+
     expect remarks.is_empty()
   }
 }
