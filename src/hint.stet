@@ -1,5 +1,9 @@
 // Advice for a player who's stuck: where the game went wrong, and what to do next.
+part proofs/hint
+
+import ./cave { Cave }
 import ./cue { Cue }
+import ./rules { Game }
 import ./solver
 import ./story { Beat, Story }
 
@@ -13,8 +17,26 @@ pub type Hint {
   pub readonly next: Cue?,               // the ending's first swallow or hum
   pub readonly shown: List<Beat>,        // the ending's first beats
 }
+  // It takes back just the moves after which the game can't be won.
+  claim @kept <= @played.beats.size and @kept + @to_go <= Size.max_items()
+  claim every beat in 0..@played.beats.size + 1 { @played.is_lost_after(beat) == (beat > @kept) }
+
+  // The beats to go are the fewest that win, and each move that's shown takes one off them.
+  claim takes_exactly(@played.puzzle.cave, @played.position(@kept), @to_go)
+  claim counts_down(@played.puzzle.cave, @played.position(@kept), @shown, @to_go)
+
+  // It's on course just if no beat is wasted, and otherwise names the beat that wasted the first.
+  claim (@off_course_since is none) == (@kept + @to_go == @played.puzzle.solution.size)
+  claim if @off_course_since is some(since) {
+    since <= @kept and every beat in 0..@kept + 1 {
+      @played.can_win_by(beat, @played.puzzle.solution.size) == (beat < since)
+    }
+  }
 
 pub fn Hint.new(take played: Story, most_shown: Size) -> Hint {
+  claim result.played == old played
+  claim result.shown.size == min(most_shown, result.to_go)
+
   var solved = copy played, kept = played.beats.size
   if not solved.finish() {
     kept = played.moves_worth_keeping()
@@ -22,7 +44,26 @@ pub fn Hint.new(take played: Story, most_shown: Size) -> Hint {
     if not solved.finish() { panic("the game can be won after the moves that are kept") }
   }
 
+  proof ending_counts_down(solved, kept)
+  prove every beat in 0..kept + 1 { not played.is_lost_after(beat) } by {
+    prove played.can_win_by(kept, Size.max_items())
+    story.chances_never_return(played, beat, kept, Size.max_items())
+  }
+
   off_course_since = first_off_course(played, kept)
+  spec fewest = played.puzzle.solution.size
+  proof story.chances_never_return(played, 0, kept, solved.beats.size)
+  prove solved.beats.size >= fewest
+  prove if off_course_since is some(since) {
+    every beat in since..kept + 1 { not played.can_win_by(beat, fewest) }
+  } by {
+    if off_course_since is some(since) {
+      prove every beat in since..kept + 1 { not played.can_win_by(beat, fewest) } by {
+        story.chances_never_return(played, since, beat, fewest)
+      }
+    }
+  }
+
   ending = solved.beats[kept..]
   next = cue.first_in(played.position(kept), kept, ending)
   Hint {
@@ -38,7 +79,18 @@ pub fn Hint.new(take played: Story, most_shown: Size) -> Hint {
 // Returns the first of the kept beats after which the cave couldn't be won in its fewest. However
 // long the game is, that comes by the beat after the fewest.
 fn first_off_course(played: Story, kept: Size) -> Size? {
-  for beat in 1..=kept {
+  require kept <= played.beats.size
+  claim if result is some(beat) {
+    1 <= beat <= kept and not played.can_win_by(beat, played.puzzle.solution.size)
+  }
+
+  claim every earlier in 0..(result else kept + 1) {
+    played.can_win_by(earlier, played.puzzle.solution.size)
+  }
+
+  for beat in 1..kept + 1 {
+    invariant every earlier in 0..beat { played.can_win_by(earlier, played.puzzle.solution.size) }
+
     left = Size.of(played.puzzle.solution.size - beat) else return beat
     if solver.search(played.puzzle.cave, played.position(beat), left) is not :found(_) {
       return beat

@@ -1,6 +1,6 @@
 import random
 import ./puzzle { Puzzle }
-import ./rules { Game, Move }
+import ./rules { Move }
 
 // Follows the cave's solution for a while, and then strays from it at random.
 pub fn stray(seed: Int, luck: u64) -> Story {

@@ -1,4 +1,6 @@
 // A game from its start, beat by beat, with who chose each move.
+part proofs/story
+
 import ./cave { Cave }
 import ./eel { Obstacle }
 import ./puzzle { Puzzle }
@@ -65,7 +67,11 @@ fn Story.play(edit self, hand: Hand, move: Move) {
 }
 
 // Takes back all but the first `count` beats.
-pub fn Story.go_back_to(edit self, count: Size) { @beats.truncate(count) }
+pub fn Story.go_back_to(edit self, count: Size) {
+  claim @puzzle == old @puzzle and @beats == (old @beats).first_items(count)
+
+  @beats.truncate(count)
+}
 
 // Has the solver play to the end. Returns false if the game can't be won any more.
 pub fn Story.finish(edit self) -> Bool {
@@ -104,10 +110,30 @@ pub spec fn is_played_by_solver(beats: [Beat], from: Size, moves: [Move]) -> Boo
 
 // Returns the most moves, from the start, after which the game could still be won.
 pub fn Story.moves_worth_keeping(self) -> Size {
-  @beats.partition_point(beat => can_be_won(@puzzle.cave, beat.game))
+  claim result <= @beats.size
+  claim every later in result + 1..@beats.size + 1 { @is_lost_after(later) }
+
+  // A game that's lost stays lost, so this is a binary search.
+  var kept = 0, lost = @beats.size + 1
+  while kept + 1 < lost {
+    invariant 0 <= kept < lost <= @beats.size + 1 and @is_lost_after(lost)
+
+    middle = (kept + lost) / 2
+    if can_be_won(@puzzle.cave, @position(middle)) { kept = middle } else { lost = middle }
+  }
+
+  prove every later in lost..@beats.size + 1 { @is_lost_after(later) } by {
+    chances_never_return(self, lost, later, Size.max_items())
+  }
+
+  kept
 }
 
-fn can_be_won(cave: Cave, game: Game) -> Bool { solver.shortest_ending(cave, game) is not none }
+fn can_be_won(cave: Cave, game: Game) -> Bool {
+  claim result == any moves: List<Move> { game.is_won_by(cave, moves) }
+
+  solver.shortest_ending(cave, game) is not none
+}
 
 // Writes moves in the way that `replay` reads them.
 pub fn letters_of(beats: [Beat]) -> Text { beats.map(beat => "{beat.move.letter}").join("") }
