@@ -89,8 +89,6 @@ fn first_off_course(played: Story, kept: Size) -> Size? {
   }
 
   for beat in 1..kept + 1 {
-    invariant every earlier in 0..beat { played.can_win_by(earlier, played.puzzle.solution.size) }
-
     left = Size.of(played.puzzle.solution.size - beat) else return beat
     if solver.search(played.puzzle.cave, played.position(beat), left) is not :found(_) {
       return beat

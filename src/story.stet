@@ -116,6 +116,7 @@ pub fn Story.moves_worth_keeping(self) -> Size {
   // A game that's lost stays lost, so this is a binary search.
   var kept = 0, lost = @beats.size + 1
   while kept + 1 < lost {
+    // The answer is at least `kept`, and less than `lost`.
     invariant 0 <= kept < lost <= @beats.size + 1 and @is_lost_after(lost)
 
     middle = (kept + lost) / 2

@@ -24,11 +24,12 @@ proof fn ending_counts_down(solved: Story, kept: Size) {
 
   last = solved.beats.size
   prove solved.latest().is_won_by(solved.puzzle.cave, [])
-  prove solved.can_win_by(last, last)
   prove every beat in kept..last + 1 {
     solved.can_win_by(beat, last) and not solved.can_win_by(beat, last - 1)
   } by {
     story.chances_never_return(solved, beat, last, last)
+
+    // A quicker win from this beat would have been one from the kept beats too.
     story.chances_never_return(solved, kept, beat, last - 1)
   }
 }
@@ -45,6 +46,5 @@ pub proof fn hints_keep_their_word(first: Hint, second: Hint) {
 
   (cave, game) = (first.played.puzzle.cave, second.played.latest())
   prove takes_exactly(cave, game, first.to_go - first.shown.size)
-  prove not second.played.is_lost_after(second.played.beats.size)
   prove game.is_won_by(cave, []) == (game.mood() == :asleep)
 }
