@@ -14,6 +14,8 @@ None.
 8. A hint never misleads me. If I keep playing its `Play:` line, however few moves at a time, the turtle falls asleep in exactly the beats that it said.
 9. A hint never takes back a move that could have been kept.
 10. A hint never shows more moves than I asked for, in words or on the slate.
+11. A `w` plays just as that many periods would, and draws the same slate.
+12. A wait never goes past the first thing that happens, and never hangs. What can happen is that a note is swallowed, is hummed, or reaches the turtle.
 
 ## Other rules that a player would notice
 - If two echoes meet the mouth on one beat, both are swallowed, the earlier note of the tune first. They go down in single file, so the second comes out a beat after the first.
@@ -24,6 +26,10 @@ None.
 - The mouth may glide into the square that the tail is leaving.
 - Moves may be in capitals, and spaces between them are ignored.
 - A move that isn't allowed, or that comes after the game has ended, is refused. No slate is written then, nor when the solver finds no ending.
+- A `w` is refused if nothing would ever happen. After the game has ended, it's refused for that reason instead, as any move is.
+- The move number in a refusal counts the letters that I typed, spaces aside. Every other number is in beats, even `--show`'s.
+- When `hint` or `solve` gives my moves back, a wait that's kept whole is written `w`, even if I typed `W`. My periods stay periods, and the solver's moves never use `w`.
+- If a game is lost partway through a wait, the beats of it that can be kept are given back as periods, since a `w` would lose again. In cave 1, `w` goes back to `.`.
 - The solver's ending is the shortest from where the player stopped. Of equally short ones, it takes the one that comes first in the order still, up, down, left, right.
 - In each cave, note 2 or 3 starts in line with the turtle, at least three beats away, and the other two notes don't. In line means bouncing along the turtle's row, with no rock between them. The others may cross that row. The water has no dead ends.
 - The first panel shows the start, so a game of n beats has n + 1 panels.
