@@ -4,6 +4,7 @@ import random
 import ./cave { Cave, Direction }
 import ./rules { Game, Move, Place }
 import ./sketches { at, random_game }
+import ./waiting
 
 type Point = (Int, Int)
 data Echo { note: Int, point: Point, step: Point }
@@ -125,5 +126,30 @@ test "random games go as they do in the model, beat by beat" (seed: u64) {
       expect body_of(game) == model.body
       for note, place in game.notes { expect model.places_of(note) == [place] }
     }
+  }
+}
+
+// Lies still until a note goes from one list to another. Three echoes whose lines are at most seven
+// squares long are all back where they began within 420 beats, so it gives up after that.
+fn Model.beats_to_wait(self) -> Int? {
+  var later = copy self
+  for beat in 1..=420 {
+    expect later.play('.')
+    if later.belly != @belly or later.heard != @heard { return beat }
+  }
+
+  none
+}
+
+test "a wait lasts as long as it does in the model, from each position of a game" (seed: u64) {
+  var rng = random.new(seed)
+  (cave, start) = random_game(edit rng)
+  var game = start, model = model_of(cave, start)
+  for _ in 0..40 {
+    if game.mood() != :wakeful { break }
+    expect waiting.length(cave, game) == model.beats_to_wait()
+
+    move = Move.all[rng.below(Move.all.size)]
+    if model.play(move.letter) { game = game.play(cave, move) }
   }
 }
