@@ -8,6 +8,7 @@ import ./story { Story }
 
 // The Eel's Lullaby. Swallow the echoes and hum them out, so that the turtle hears 1, 2 and then 3.
 // MOVES has a letter for each beat: u, d, l or r to glide, or a period to lie still.
+// A w waits for as many beats as it takes a note to be swallowed, be hummed or reach the turtle.
 type Command =
   | play(seed: Int, moves: Text?, Output)  // draw your moves on a slate
   | solve(seed: Int, moves: Text?, Output)  // draw your moves, and the shortest ending in yellow

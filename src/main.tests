@@ -54,7 +54,7 @@ test "a move that isn't allowed is refused" with scenarios {
     expect run_command("solve 1 l") == refusal(2, "move 1 (left) runs into the eel's own neck")
     expect run_command("play 1 .....") == refusal(2, "the game is over before move 5")
     expect run_command("play 1 dx")
-      == refusal(2, "'x' isn't a move: use u, d, l and r to glide, and . to lie still")
+      == refusal(2, "'x' isn't a move: use u, d, l and r to glide, . to lie still, and w to wait")
     expect run_command("play one") == refusal(2, "SEED has to be an integer (see --help)")
   })
 }
@@ -166,4 +166,41 @@ test "a hint's lines are printed once its slate is saved, and not if it can't be
     expect run_command("hint 1 -o missing/slate.svg")
       == refusal(3, "couldn't write the slate: \"missing/slate.svg\": no such file or folder")
   })
+}
+
+test "a w plays as that many periods would, and draws the same slate" with scenarios {
+  with_tool(() => {
+    expect says("play 5 rrdluuwww -o slate.svg")
+      == "The turtle is asleep after 14 beats, the fewest possible.\n"
+    expect read_file("slate.svg") == run_command("play 5 rrdluu........").stdout
+    expect run_command("play 5 rrdluuW") == run_command("play 5 rrdluu...")
+    expect run_command("play 5 'rrdluu w w'") == run_command("play 5 rrdluu......")
+    expect run_command("solve 5 rrdluu.w") == run_command("solve 5 rrdluu...")
+    expect says("play 1 ww") == "Note 2 came out of turn on beat 4, and startled the turtle.\n"
+    expect hint_for("5 rrdluuwww") == ["On course. Beats to go: 0.", "The turtle is asleep."]
+
+    _ = hint_for("25 rrwu --show 2 -o waited.svg")
+    _ = hint_for("25 rr...u --show 2 -o counted.svg")
+    expect read_file("waited.svg") is some(slate) and read_file("counted.svg") == slate
+  })
+}
+
+test "a w is refused if nothing would happen, and a refusal counts letters" with scenarios {
+  with_tool(() => {
+    for command in ["play -o slate.svg", "solve -o slate.svg", "hint -o slate.svg"] {
+      expect run_command("{command} 1 dww")
+        == refusal(2, "move 3 (wait) has no end, since nothing would happen")
+      expect run_command("{command} 5 rrdluuwu") == refusal(2, "move 8 (up) runs into rock")
+      expect run_command("{command} 5 'rrd luu www w'")
+        == refusal(2, "the game is over before move 10")
+      expect run_command("{command} 1 ww.") == refusal(2, "the game is over before move 3")
+      expect run_command("{command} 1 ....W") == refusal(2, "the game is over before move 5")
+    }
+
+    expect read_file("slate.svg") is none
+  })
+}
+
+test "the help says how to wait" with scenarios {
+  with_tool(() => { expect run_command("--help").stdout.contains("A w waits") })
 }

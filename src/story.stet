@@ -6,6 +6,7 @@ import ./eel { Obstacle }
 import ./puzzle { Puzzle }
 import ./rules { Game, GameOver, Move }
 import ./solver
+import ./waiting
 
 pub type Hand = player | solver
 
@@ -18,38 +19,53 @@ pub type Story { pub readonly puzzle: Puzzle, pub readonly beats: List<Beat> = [
     game_after(@puzzle, @beats, at).after(@puzzle.cave, beat.move) == beat.game
   }
 
-pub type BadMove = unknown(Char) | blocked(number: Int, Move, Obstacle) | too_late(number: Int)
+data NothingHappens {}
+
+// A move's number counts the letters that were typed, so a wait is one move, however long it is.
+pub type BadMove =
+  | unknown(Char)
+  | blocked(number: Int, Move, Obstacle)
+  | endless(number: Int)
+  | too_late(number: Int)
 
 pub fn BadMove.message(self) -> Text {
   match self {
-    :unknown(letter) => "'{letter}' isn't a move: use u, d, l and r to glide, and . to lie still"
+    :unknown(letter) =>
+      "'{letter}' isn't a move: use u, d, l and r to glide, . to lie still, and w to wait"
     :blocked(number, move, obstacle) => "move {number} ({move.name}) runs into {obstacle.phrase}"
+    :endless(number) => "move {number} (wait) has no end, since nothing would happen"
     :too_late(number) => "the game is over before move {number}"
   }
 }
 
-// Plays moves as a player writes them, such as "rr.U d". Spaces and case don't matter.
+// Plays moves as a player writes them, such as "rr.U dw". Spaces and case don't matter.
 pub fn replay(take puzzle: Puzzle, letters: Str) -> Story {
   claim if succeeds { result.puzzle == old puzzle }
   claim if succeeds {
     every beat in result.beats { beat.hand == :player }
   }
 
-  var story = Story { puzzle }
+  var story = Story { puzzle }, number = 0
   for letter in letters.chars {
     if letter.is_space() { continue }
-    move = Move.all.first_where(each => each.letter == letter.lower_ascii())
-      else fail BadMove.unknown(letter)
-    number = story.beats.size + 1
-    story.play(:player, move) catch refusal {
+    number += 1
+    is_wait = letter is 'w' | 'W'
+    move = if is_wait { Move.still } else { move_for(letter) }
+    (if is_wait { story.wait() } else { story.play(:player, move) }) catch refusal {
       match refusal {
         Obstacle(obstacle) => fail BadMove.blocked(number, move, obstacle)
+        NothingHappens(_) => fail BadMove.endless(number)
         GameOver(_) => fail BadMove.too_late(number)
       }
     }
   }
 
   story
+}
+
+fn move_for(letter: Char) -> Move {
+  Move.all.first_where(move => move.letter == letter.lower_ascii())
+    else fail BadMove.unknown(letter)
 }
 
 fn game_after(puzzle: Puzzle, beats: [Beat], count: Int) -> Game {
@@ -64,6 +80,12 @@ pub fn Story.latest(self) -> Game { game_after(@puzzle, @beats, @beats.size) }
 fn Story.play(edit self, hand: Hand, move: Move) {
   game = @latest().play(@puzzle.cave, move)
   @beats.push(Beat { hand, move, game })
+}
+
+// Has the player lie still until something happens.
+fn Story.wait(edit self) {
+  length = waiting.length(@puzzle.cave, @latest()) else fail NothingHappens {}
+  for _ in 0..length { @play(:player, :still) }
 }
 
 // Takes back all but the first `count` beats.
