@@ -100,7 +100,7 @@ fn first_off_course(played: Story, kept: Size) -> Size? {
 
 pub fn Hint.lines(self) -> List<Text> {
   var lines = List<Text>()
-  kept_moves = story.letters_of(@played.beats[..@kept])
+  kept_moves = @played.letters_up_to(@kept)
   if @loss("'{kept_moves}'") is some(line) { lines.push(line) }
   lines.push(@course())
   lines.push(@next_step())

@@ -88,12 +88,9 @@ test "a hint says what a plain version does" (seed: u8, luck: u64, show: u8) {
   expect Hint(played, show).lines() == plain_lines(played, show)
 }
 
-test "playing each Play line wins in just the beats that the first hint said" (
-  seed: u8,
-  luck: u64,
-) {
-  set_time_limit(120s)
-  var game = stray(seed, luck), rng = random.new(luck)
+// Plays each hint's Play line, which has a few more moves each time, until the game is won.
+fn expect_promise_kept(start: Story, luck: u64) {
+  var game = copy start, rng = random.new(luck)
   first = Hint(game, 0)
   promised = first.kept + first.to_go
   while game.latest().mood() != :asleep {
@@ -111,4 +108,18 @@ test "playing each Play line wins in just the beats that the first hint said" (
   }
 
   expect game.beats.size == promised
+}
+
+test "playing each Play line wins in just the beats that the first hint said" (
+  seed: u8,
+  luck: u64,
+) {
+  set_time_limit(120s)
+  expect_promise_kept(stray(seed, luck), luck)
+}
+
+test "a hint keeps its word in a game with waits" (seed: u8, luck: u64) {
+  set_time_limit(120s)
+  level = puzzle.from_seed(seed)
+  expect_promise_kept(story.replay(level, story.letters_with_waits(level, luck)), luck)
 }

@@ -204,3 +204,36 @@ test "a w is refused if nothing would happen, and a refusal counts letters" with
 test "the help says how to wait" with scenarios {
   with_tool(() => { expect run_command("--help").stdout.contains("A w waits") })
 }
+
+test "a wait that's kept is given back as a w, and periods as periods" with scenarios {
+  with_tool(() => {
+    expect hint_for("5 'rrdluu W' --show 2")
+      == ["On course. Beats to go: 5.", "Next: hum note 2 right on beat 12.", "Play: 'rrdluuw ..'"]
+    expect hint_for("7 ddr.rrd.lllwu --show 9") == [
+      "Off course since beat 16. Beats to go: 4. Beats wasted: 1.",
+      "Next: hum note 3 right on beat 19.",
+      "Play: 'ddr.rrd.lllwu ....'",
+    ]
+    expect hint_for("25 rrwu --show 2") == [
+      "Lost on beat 6. Go back to 'rrw'.",
+      "Off course since beat 1. Beats to go: 15. Beats wasted: 1.",
+      "Next: swallow note 2 on beat 8.",
+      "Play: 'rrw ..'",
+    ]
+    expect run_command("solve 25 rrwu")
+      == refusal(1, "no ending can follow these moves, so go back to 'rrw'")
+    expect hint_for("5 rrdluu...w. --show 9").last() == "Play: 'rrdluu...w. .'"
+    expect hint_for("5 rrdluu..w --show 9").last() == "Play: 'rrdluu..w .....'"
+  })
+}
+
+test "of a wait that loses the game, the beats that can be kept are periods" with scenarios {
+  with_tool(() => {
+    expect hint_for("5 w --show 3") == hint_for("5 .... --show 3")
+    expect hint_for("5 w")[0] == "Lost on beat 3. Go back to '..'."
+    expect hint_for("1 ww")[0] == "Lost on beat 2. Go back to 'w'."
+    expect hint_for("21 w")[0] == "Lost on beat 1. Start again."
+    expect run_command("solve 5 ww")
+      == refusal(1, "no ending can follow these moves, so go back to '..'")
+  })
+}

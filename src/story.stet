@@ -13,7 +13,15 @@ pub type Hand = player | solver
 // A move, and the position after it.
 pub data Beat { hand: Hand, move: Move, game: Game }
 
-pub type Story { pub readonly puzzle: Puzzle, pub readonly beats: List<Beat> = [] }
+// A `w` that the player typed, which stands for the beats at indexes `start..end`.
+data Pause { start: Size, end: Size }
+
+// The pauses only affect how the moves are written, so they're kept apart from the beats.
+pub type Story {
+  pub readonly puzzle: Puzzle,
+  pub readonly beats: List<Beat> = [],
+  pauses: List<Pause> = [],
+}
   // Whoever chose it, each beat follows from the one before by the rules.
   claim every at, beat in @beats {
     game_after(@puzzle, @beats, at).after(@puzzle.cave, beat.move) == beat.game
@@ -85,7 +93,9 @@ fn Story.play(edit self, hand: Hand, move: Move) {
 // Has the player lie still until something happens.
 fn Story.wait(edit self) {
   length = waiting.length(@puzzle.cave, @latest()) else fail NothingHappens {}
+  start = @beats.size
   for _ in 0..length { @play(:player, :still) }
+  @pauses.push(Pause { start, end: @beats.size })
 }
 
 // Takes back all but the first `count` beats.
@@ -93,6 +103,7 @@ pub fn Story.go_back_to(edit self, count: Size) {
   claim @puzzle == old @puzzle and @beats == (old @beats).first_items(count)
 
   @beats.truncate(count)
+  @pauses.retain(pause => pause.end <= count)
 }
 
 // Has the solver play to the end. Returns false if the game can't be won any more.
@@ -158,8 +169,21 @@ fn can_be_won(cave: Cave, game: Game) -> Bool {
   solver.shortest_ending(cave, game) is not none
 }
 
-// Writes moves in the way that `replay` reads them.
+// Writes moves in the way that `replay` reads them, with a letter for each beat.
 pub fn letters_of(beats: [Beat]) -> Text { beats.map(beat => "{beat.move.letter}").join("") }
+
+// Writes the first `count` beats as the player typed them. A wait that's cut short is written as
+// periods, since a `w` would play the rest of it too.
+pub fn Story.letters_up_to(self, count: Size) -> Text {
+  var letters = "", written = 0
+  for pause in @pauses {
+    if pause.end > count { break }
+    letters.add("{letters_of(@beats[written..pause.start])}w")
+    written = pause.end
+  }
+
+  letters + letters_of(@beats[written..count])
+}
 
 // Says how the game stands, in a sentence or two. For an unfinished game, that takes a search.
 pub fn Story.verdict(self) -> Text {

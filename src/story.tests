@@ -1,3 +1,5 @@
+import random
+
 // Plays each move that's allowed, and leaves out the rest.
 fn wander(seed: Int, moves: [Move]) -> Story {
   var story = Story { puzzle: puzzle.from_seed(seed) }
@@ -35,3 +37,34 @@ test "the solver finishes a game, or else says just how far back to go" (
 }
 
 expect letters_of(replay(puzzle.from_seed(1), " D r\n.").beats) == "dr."
+
+// Types letters at random, about half of them w, and leaves out those that are refused.
+pub fn letters_with_waits(level: Puzzle, luck: u64) -> Text {
+  var rng = random.new(luck), typed = ""
+  for _ in 0..rng.below(30) {
+    longer = "{typed}{Char("wwww.udlr"[rng.below(9)])}"
+    _ = replay(level, longer) catch _ { continue }
+    typed = longer
+  }
+
+  typed
+}
+
+test "any number of beats are written as they were typed, and read back" (seed: u8, luck: u64) {
+  level = puzzle.from_seed(seed)
+  typed = letters_with_waits(level, luck)
+  story = replay(level, typed)
+  ends = List.filled_by(typed.size + 1, letters => replay(level, typed[..letters]).beats.size)
+  for count in 0..story.beats.size + 1 {
+    whole = ends.find_last_where(end => end <= count) else panic("no letters take no beats")
+    written = story.letters_up_to(count)
+    expect written == "{typed[..whole]}{".".repeat(count - ends[whole])}"
+    expect replay(level, written).beats == story.beats[..count]
+
+    // Beats that take the place of a wait aren't taken for it.
+    var shortened = copy story
+    shortened.go_back_to(count)
+    for beat in story.beats[count..] { shortened.play(:player, beat.move) }
+    expect shortened.letters_up_to(story.beats.size) == written + letters_of(story.beats[count..])
+  }
+}
