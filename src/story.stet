@@ -27,6 +27,8 @@ pub type Story {
     game_after(@puzzle, @beats, at).after(@puzzle.cave, beat.move) == beat.game
   }
 
+  claim every pause in @pauses { is_wait(@puzzle, @beats, pause) }
+
 data NothingHappens {}
 
 // A move's number counts the letters that were typed, so a wait is one move, however long it is.
@@ -92,10 +94,50 @@ fn Story.play(edit self, hand: Hand, move: Move) {
 
 // Has the player lie still until something happens.
 fn Story.wait(edit self) {
+  claim terminates
+  claim @puzzle == old @puzzle and (old @beats).is_prefix_of(@beats)
+  claim if succeeds {
+    @pauses == old @pauses + [Pause { start: (old @beats).size, end: @beats.size }]
+  }
+
+  // It's only refused if the game is over, or if nothing would ever happen.
+  claim if (old self).latest().mood() != :wakeful { fails GameOver }
+  claim if fails and (old self).latest().mood() == :wakeful {
+    fails NothingHappens and every beats: Size {
+      waiting.is_quiet_for(@puzzle.cave, (old self).latest(), beats)
+    }
+  }
+
   length = waiting.length(@puzzle.cave, @latest()) else fail NothingHappens {}
   start = @beats.size
-  for _ in 0..length { @play(:player, :still) }
+  for done in 0..length {
+    invariant @puzzle == old @puzzle and @pauses == old @pauses
+    invariant (old @beats).is_prefix_of(@beats) and @beats.size == start + done
+    invariant done == length
+      or (@latest().mood() == :wakeful
+        and waiting.is_quiet_for(@puzzle.cave, @latest(), length - done - 1)
+        and not waiting.is_quiet_for(@puzzle.cave, @latest(), length - done))
+    invariant every at in start..@beats.size {
+      is_beat_of_wait(@puzzle, @beats, at, start + length)
+    }
+
+    @play(:player, :still)
+  }
+
   @pauses.push(Pause { start, end: @beats.size })
+}
+
+// A wait is one beat or more of lying still, and something happens on just the last of them.
+spec fn is_wait(puzzle: Puzzle, beats: [Beat], pause: Pause) -> Bool {
+  pause.start < pause.end <= beats.size
+    and every at in pause.start..pause.end { is_beat_of_wait(puzzle, beats, at, pause.end) }
+}
+
+spec fn is_beat_of_wait(puzzle: Puzzle, beats: [Beat], at: Int, end: Int) -> Bool {
+  beats.get(at) is some(beat)
+    and beat.hand == :player
+    and beat.move == :still
+    and waiting.something_happens(game_after(puzzle, beats, at), beat.game) == (at == end - 1)
 }
 
 // Takes back all but the first `count` beats.
