@@ -1,0 +1,29 @@
+#!/bin/sh
+# Waits in the built program, $PROGRAM. It runs in an empty folder.
+set -eu
+
+repeat() { head -c "$2" /dev/zero | tr '\0' "$1"; }
+
+# After one glide left in cave 38, the eel can swallow and hum the same note forever. Those waits
+# draw the same slate as periods do.
+"$PROGRAM" play 38 "l$(repeat w 500)" -o waited.svg 2> /dev/null
+panels=$(grep -c "^<g class='panel'" waited.svg)
+[ "$panels" -gt 3000 ]
+"$PROGRAM" play 38 "l$(repeat . $((panels - 2)))" -o counted.svg 2> /dev/null
+cmp waited.svg counted.svg
+
+# This is the most waits that fit in one argument on Linux, and they take nearly a million beats.
+moves=l$(repeat w 131070)
+"$PROGRAM" hint 38 "$moves" --show 2 > said
+grep -q "^Next: swallow note 2 on beat 983027\.$" said
+[ "$(tail -n 1 said)" = "Play: '$moves .d'" ]
+
+# This game is nearly as long, and is lost partway through its last wait.
+kept=l$(repeat w 131060)d
+"$PROGRAM" hint 38 "${kept}w" > said
+[ "$(head -n 1 said)" = "Lost on beat 982953. Go back to '$kept....'." ]
+
+code=0
+"$PROGRAM" solve 38 "${kept}w" 2> said || code=$?
+[ "$code" = 1 ]
+[ "$(cat said)" = "lullaby: no ending can follow these moves, so go back to '$kept....'" ]
