@@ -72,6 +72,7 @@ proof fn flight_lasts(cave: Cave, mouth: Square, from: Square, way: Direction, b
   require flies_for(cave, mouth, from, way, longest)
   claim flies_for(cave, mouth, from, way, beats)
 
+  // Once it's in the water, its flight shows that its line is clear, and a clear line stays so.
   if cave.is_water(from) {
     flight_clears_way(cave, mouth, from, way, longest)
     clear_line_lasts(cave, mouth, from, way, beats)
@@ -82,9 +83,7 @@ proof fn flight_lasts(cave: Cave, mouth: Square, from: Square, way: Direction, b
     prove flies_for(cave, mouth, from, way.reversed(), longest - 1)
     flight_clears_way(cave, mouth, next, way.reversed(), longest - 2)
     clear_line_lasts(cave, mouth, next, way.reversed(), beats - 2)
-    prove flies_for(cave, mouth, from, way.reversed(), beats - 1)
   } else {
-    prove flies_for(cave, mouth, from, way.reversed(), longest - 1)
     clear_line_lasts(cave, mouth, from, way, beats)
   }
 }
@@ -113,6 +112,7 @@ proof fn all_rest_on(cave: Cave, game: Game, next: Game, beats: Int) {
   claim all_rest_for(cave, game, beats)
     == (not something_happens(game, next) and all_rest_for(cave, next, beats - 1))
 
+  // The same holds of each of the three notes.
   rest_goes_on(cave, game.eel, game.notes[0], next.notes[0], beats)
   rest_goes_on(cave, game.eel, game.notes[1], next.notes[1], beats)
   rest_goes_on(cave, game.eel, game.notes[2], next.notes[2], beats)
