@@ -26,10 +26,9 @@ None.
 - The mouth may glide into the square that the tail is leaving.
 - Moves may be in capitals, and spaces between them are ignored.
 - A move that isn't allowed, or that comes after the game has ended, is refused. No slate is written then, nor when the solver finds no ending.
-- A `w` is refused if nothing would ever happen. After the game has ended, it's refused for that reason instead, as any move is.
+- A `w` after the game has ended is refused as any move is, and not because nothing would happen.
 - The move number in a refusal counts the letters that I typed, spaces aside. Every other number is in beats, even `--show`'s.
 - When `hint` or `solve` gives my moves back, a wait that's kept whole is written `w`, even if I typed `W`. My periods stay periods, and the solver's moves never use `w`.
-- If a game is lost partway through a wait, the beats of it that can be kept are given back as periods, since a `w` would lose again. In cave 5, `w` goes back to `..`.
 - The solver's ending is the shortest from where the player stopped. Of equally short ones, it takes the one that comes first in the order still, up, down, left, right.
 - In each cave, note 2 or 3 starts in line with the turtle, at least three beats away, and the other two notes don't. In line means bouncing along the turtle's row, with no rock between them. The others may cross that row. The water has no dead ends.
 - The first panel shows the start, so a game of n beats has n + 1 panels.
