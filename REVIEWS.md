@@ -17,3 +17,11 @@
 
 ### What's called proved
 README.md said it was proved that a hint takes back just the moves after which the game can't be won. It's proved that it never takes back too many. That it takes back enough holds only because the hint solves the game from there, and panics if it can't. In a scratch copy that kept a lost move, the claims of `Story.moves_worth_keeping` and `Hint.new` were still proved, and `hint` panicked. README.md now says that this half is checked on every run.
+
+## 2027-01-06, a second look at the same code (a338b49)
+**One bug was found.**
+
+### Bug: a hint for a short lost game can take over a minute
+    lullaby hint 11939 .u.rurrrrddd.ld.r.uuuull.lll....drul
+
+It should answer in seconds, since README.md says that the solver is quick. It took 104 seconds and 660 MB.
