@@ -19,9 +19,22 @@
 README.md said it was proved that a hint takes back just the moves after which the game can't be won. It's proved that it never takes back too many. That it takes back enough holds only because the hint solves the game from there, and panics if it can't. In a scratch copy that kept a lost move, the claims of `Story.moves_worth_keeping` and `Hint.new` were still proved, and `hint` panicked. README.md now says that this half is checked on every run.
 
 ## 2027-01-06, a second look at the same code (a338b49)
-**One bug was found.**
+**One bug was found, and it's about speed.** I saw no wrong answer or panic.
 
-### Bug: a hint for a short lost game can take over a minute
+### Bug: `hint` and `solve` can take over a minute on a short lost game
     lullaby hint 11939 .u.rurrrrddd.ld.r.uuuull.lll....drul
 
-It should answer in seconds, since README.md says that the solver is quick. It took 104 seconds and 660 MB.
+- **The right answer** is a hint within seconds. README.md says that the solver is quick, and gives 5 seconds and 230 MB as its worst. The last of these 36 moves startles the turtle, and a plain breadth-first search in C found the 37-beat ending from the move before in 7 seconds.
+- **The program** was silent for 83 seconds on an idle machine, and used 660 MB. It then rightly said `Lost on beat 36` and `Beats to go: 37`. `solve` took 78 seconds on the same moves. `play` took 20 seconds and 540 MB on the first 25 of them.
+- **Another case** is `hint 24865 ll..uulldd.dr.dl.uu...uur.rdrrrdluu`, at 73 seconds of CPU and 680 MB, with other runs beside it.
+- **Such games are rare.** I searched for them, in the 60 caves of 40,000 where the eel takes longest to get around. Games of 35 to 44 moves in caves 11375, 20005 and 20578 took 30 to 40 seconds. There may be worse ones.
+
+### What else I tried
+- **40,376 seeds:** -5,000 to 24,999, random ones, and those around powers of two. Each gave a different puzzle within 0.1 seconds, and the eel could reach all of its water.
+- **Saving:** a named pipe, `>(cmd)`, /dev/stdout appended to a log, a private file, a hard link, a link to itself, and names that are 255 bytes long or aren't UTF-8. I also tried closed and full standard streams.
+- **The command line:** repeated, joined and misplaced options, `--`, `-o -`, an empty path, and moves with line breaks.
+- **The same slate** came out with an empty environment, and with another locale and time zone on one core.
+- **Long headings** fit in Chromium, with a 20-character seed and with a game lost on beat 131,055.
+
+### For the owner to decide
+- **"The cave can be won in 14" is about the cave's start, but doesn't say so.** `play 1` with `dr` and 20 periods says "After 22 beats the turtle has heard 0 of 3 notes. The cave can be won in 14.", though that game needs 16 more. Should it say "from the start"?
