@@ -160,6 +160,21 @@ fn fly(cave: Cave, square: Square, direction: Direction, is_due: Bool) -> Place 
   if is_due { :heard } else { :jarring }
 }
 
+// Lists where a note may be after a beat that leaves the eel here, whatever the other notes do.
+// They only decide how long it queues, and whether it jars, which is left out.
+pub fn fates(cave: Cave, eel: Eel, place: Place) -> List<Place> {
+  claim every after: Place {
+    if goes_on(cave, eel, place, after) and after != :jarring { result.has(after) }
+  }
+
+  next = drift(cave, eel, place, is_due: true)
+  if next is :echo(square, _) and square == eel.mouth() {
+    return List.filled_by(tune_size, ahead => :bead(u8(passage_beats + ahead)))
+  }
+
+  [next]
+}
+
 // Returns 0 for a note that isn't inside the eel.
 pub fn Place.wait(self) -> Int {
   if self is :bead(wait) { wait } else { 0 }

@@ -1,17 +1,23 @@
 // Finds the shortest way to finish a game.
 //
 // The search is breadth first, within a budget of beats. It drops each position that plainly can't
-// be finished in the beats that are left, which leaves about one in a few hundred.
+// be finished in the beats that are left, which leaves about one in a few hundred. In a winding
+// cave that's still millions, so a search that grows large starts again with a timetable of the
+// cave.
 part proofs/solver, proofs/ties
 
 import ./cave { Cave }
 import ./eel { Eel }
 import ./rules { Game, Move, Place }
+import ./timetable { Timetable }
+
+// A search of this many positions takes about as long as working out a timetable.
+const large_search = 100_000
 
 pub type Outcome =
   | found(List<Move>)
-  | over_budget  // there may be a longer ending
-  | hopeless     // there's no ending of any length
+  | over_budget(visited: Size)  // there may be a longer ending
+  | hopeless                    // there's no ending of any length
 
 // A position, and the move that first reached it from the visit at index `parent`.
 data Visit { game: Game, move: Move, parent: Size, depth: Size }
@@ -50,6 +56,10 @@ pub spec fn rank(move: Move) -> Int {
   }
 }
 
+spec fn is_for(times: Timetable?, cave: Cave) -> Bool {
+  if times is some(known) { known.cave == cave }
+}
+
 // Returns none if the game can't be won any more.
 pub fn shortest_ending(cave: Cave, game: Game) -> List<Move>? {
   claim if result is some(moves) { is_shortest_ending(cave, game, moves) }
@@ -59,25 +69,31 @@ pub fn shortest_ending(cave: Cave, game: Game) -> List<Move>? {
   }
 
   // Each extra beat nearly doubles the work, so the searches that fall short cost little.
-  var budget: Size = 0
+  var budget: Size = 0, times: Timetable? = none
   loop {
-    match search(cave, game, budget) {
+    invariant is_for(times, cave)
+
+    match search(cave, game, budget, times) {
       :found(moves) => return moves
       :hopeless => return none
-      :over_budget => budget += 1
+      :over_budget(visited) => {
+        budget += 1
+        if visited > large_search and times is none { times = Timetable(cave, game.eel) }
+      }
     }
   }
 }
 
 // Looks for the shortest ending, if that has at most `budget` moves.
-pub fn search(cave: Cave, start: Game, budget: Size) -> Outcome {
+pub fn search(cave: Cave, start: Game, budget: Size, times: Timetable? = none) -> Outcome {
+  proved require is_for(times, cave)
   claim if result is :found(moves) { is_shortest_ending(cave, start, moves) }
   claim if result is :found(moves) { moves.size <= budget and wins_ties(cave, start, moves) }
   claim if result is :hopeless {
     every moves: List<Move> { not start.is_won_by(cave, moves) }
   }
 
-  claim if result is :over_budget {
+  claim if result is :over_budget(_) {
     every moves: List<Move> {
       if start.is_won_by(cave, moves) { moves.size > budget }
     }
@@ -90,7 +106,10 @@ pub fn search(cave: Cave, start: Game, budget: Size) -> Outcome {
     invariant 0 <= done <= visits.size and visits.size > 0
     invariant visits[0].game == start and is_tree(cave, visits)
     invariant is_queue(visits, done, budget) and is_index(index_of, visits)
-    invariant every at in 0..done { is_expanded(cave, visits, index_of, at, budget, dropped_any) }
+    invariant every at in 0..done {
+      is_expanded(cave, times, visits, index_of, at, budget, dropped_any)
+    }
+
     invariant is_in_order(visits, done, 0)
 
     visit = visits[done]
@@ -98,7 +117,7 @@ pub fn search(cave: Cave, start: Game, budget: Size) -> Outcome {
       prove every moves: List<Move> {
         if start.is_won_by(cave, moves) { visit.depth <= moves.size }
       } by {
-        no_shortcut(cave, visits, index_of, done, budget, dropped_any, 0, moves)
+        no_shortcut(cave, times, visits, index_of, done, budget, dropped_any, 0, moves)
       }
 
       prove every moves: List<Move> {
@@ -106,7 +125,7 @@ pub fn search(cave: Cave, start: Game, budget: Size) -> Outcome {
           comes_no_later(route(visits, done, []), moves)
         }
       } by {
-        no_earlier_ending(cave, visits, index_of, done, budget, dropped_any, 0, moves)
+        no_earlier_ending(cave, times, visits, index_of, done, budget, dropped_any, 0, moves)
       }
 
       return :found(moves_to(cave, visits, done))
@@ -116,14 +135,17 @@ pub fn search(cave: Cave, start: Game, budget: Size) -> Outcome {
       invariant done < visits.size and visits[done] == visit
       invariant visits[0].game == start and is_tree(cave, visits)
       invariant is_queue(visits, done, budget) and is_index(index_of, visits)
-      invariant every at in 0..done { is_expanded(cave, visits, index_of, at, budget, dropped_any) }
+      invariant every at in 0..done {
+        is_expanded(cave, times, visits, index_of, at, budget, dropped_any)
+      }
+
       invariant is_in_order(visits, done, tried)
       invariant every each in 0..tried {
-        is_followed(cave, visits, index_of, done, Move.all[each], budget, dropped_any)
+        is_followed(cave, times, visits, index_of, done, Move.all[each], budget, dropped_any)
       }
 
       next = visit.game.after(cave, move) else continue
-      if visit.depth + 1 + beats_needed(cave, next) > budget {
+      if visit.depth + 1 + lower_bound(cave, times, next) > budget {
         dropped_any = true
       } else if not index_of.has(next) {
         index_of[next] = visits.size
@@ -137,10 +159,10 @@ pub fn search(cave: Cave, start: Game, budget: Size) -> Outcome {
   prove every moves: List<Move> {
     if start.is_won_by(cave, moves) { dropped_any and moves.size > budget }
   } by {
-    no_shortcut(cave, visits, index_of, done, budget, dropped_any, 0, moves)
+    no_shortcut(cave, times, visits, index_of, done, budget, dropped_any, 0, moves)
   }
 
-  if dropped_any { :over_budget } else { :hopeless }
+  if dropped_any { :over_budget(visits.size) } else { :hopeless }
 }
 
 fn moves_to(cave: Cave, visits: [Visit], last: Size) -> List<Move> {
@@ -162,8 +184,13 @@ fn moves_to(cave: Cave, visits: [Visit], last: Size) -> List<Move> {
   moves
 }
 
-// No ending is shorter than this. Each note needs time of its own, and also has to arrive at least
-// a beat after the one before it.
+// No ending is shorter than this.
+fn lower_bound(cave: Cave, times: Timetable?, game: Game) -> Int {
+  if times is some(known) { known.beats_needed(game) } else { beats_needed(cave, game) }
+}
+
+// This is only a rough bound, but it's quick. Each note needs time of its own, and also has to
+// arrive at least a beat after the one before it.
 fn beats_needed(cave: Cave, game: Game) -> Int {
   claim result >= 0
 

@@ -31,7 +31,7 @@ test "a tune that's on its way in order only needs time" {
   game = game_in(sketch, [:left, :left, :left])
   ending = shortest_ending(cave_in(sketch), game) else panic("no ending")
   expect ending.size == 5 and played(cave_in(sketch), game, ending).mood() == :asleep
-  expect search(cave_in(sketch), game, 4) == :over_budget
+  expect search(cave_in(sketch), game, 4) is :over_budget(_)
 }
 
 test "a note that's early is held back inside the eel" {
@@ -76,4 +76,22 @@ test "the search agrees with one that drops nothing" (seed: u64) {
   outcome = search(room, game, 7)
   expect plain_shortest(room, game, 7) == if outcome is :found(moves) { moves } else { none }
   if outcome is :found(moves) { expect played(room, game, moves).mood() == :asleep }
+}
+
+test "a timetable can be worked out for any cave, and changes no ending" (seed: u64) {
+  set_time_limit(120s)
+  var rng = random.new(seed)
+  (room, start) = random_game(edit rng)
+  times = Timetable(room, start.eel)
+
+  var game = start
+  for _ in 0..8 {
+    if search(room, game, 18) is :found(ending) {
+      expect search(room, game, ending.size, times) == :found(ending)
+    } else {
+      expect search(room, game, 18, times) is not :found(_)
+    }
+
+    game = game.after(room, Move.all[rng.below(Move.all.size)]) else game
+  }
 }
