@@ -188,13 +188,15 @@ pub fn Story.moves_worth_keeping(self) -> Size {
   claim result <= @beats.size
   claim every later in result + 1..@beats.size + 1 { @is_lost_after(later) }
 
-  // A game that's lost stays lost, so this is a binary search.
-  var kept = 0, lost = @beats.size + 1
+  // A game that's lost stays lost, so this is a binary search. It strides back from the end first,
+  // since a lost game soon ends, and it's the positions that can be won that are slow to search.
+  var kept = 0, lost = @beats.size + 1, stride = 1
   while kept + 1 < lost {
     // The answer is at least `kept`, and less than `lost`.
     invariant 0 <= kept < lost <= @beats.size + 1 and @is_lost_after(lost)
 
-    middle = (kept + lost) / 2
+    middle = max((kept + lost) / 2, lost - stride)
+    stride *= 2
     if can_be_won(@puzzle.cave, @position(middle)) { kept = middle } else { lost = middle }
   }
 

@@ -43,3 +43,8 @@ expect_ending 29259 d.dldllu..u.u..u.rdd.lddr....r.. u...ruurul.dddldllu.urulddd
 # This is the longest ending that's been found.
 expect_ending 2883 dr.ruldldrd.luru.lu.rrr...r \
   ......r.............ddlddlururuu..lldlul.ld.rurrrrddldldruuruulld
+
+# This game has a long ending after each of 130,000 beats, and is only lost near its end.
+moves=ldll.u.llddddr.u..lu.$(head -c 130000 /dev/zero | tr '\0' .)u.urrdrrrddluru.lur
+quickly hint 2943 "$moves" > said
+grep -q "^Lost on beat 130040\. " said
