@@ -16,19 +16,30 @@ fn refusal(exit_code: u8, message: Str) -> CommandResult {
 test "play says how the game stands" with scenarios {
   with_tool(() => {
     expect says("play 1")
-      == "After 0 beats the turtle has heard 0 of 3 notes. The cave can be won in 14.\n"
+      == "After 0 beats the turtle has heard 0 of 3 notes. From its start, the cave can be won in 14.\n"
     expect says("play 1 .drd....d....")
-      == "After 13 beats the turtle has heard 2 of 3 notes. The cave can be won in 14.\n"
+      == "After 13 beats the turtle has heard 2 of 3 notes. From its start, the cave can be won in 14.\n"
     expect says("play 1 .DRD....D.....")
       == "The turtle is asleep after 14 beats, the fewest possible.\n"
     expect says("play 1 ....") == "Note 2 came out of turn on beat 4, and startled the turtle.\n"
   })
 }
 
+test "the cave's fewest beats don't read as the beats that this game still needs" with scenarios {
+  with_tool(() => {
+    moves = "dr{".".repeat(20)}"
+    verdict =
+      "After 22 beats the turtle has heard 0 of 3 notes. From its start, the cave can be won in 14."
+    expect says("play 1 {moves} -o slate.svg") == "{verdict}\n"
+    expect read_file("slate.svg") is some(slate) and slate.contains("aria-label='{verdict}'")
+    expect hint_for("1 {moves}")[0].contains("Beats to go: 16.")
+  })
+}
+
 test "play says when a game is lost, though the turtle isn't startled yet" with scenarios {
   with_tool(() => {
     expect says("play 1 .")
-      == "After 1 beat the turtle has heard 0 of 3 notes. The cave can be won in 14.\n"
+      == "After 1 beat the turtle has heard 0 of 3 notes. From its start, the cave can be won in 14.\n"
 
     lost = "After 2 beats the turtle has heard 0 of 3 notes. The game can't be won any more."
     expect run_command("play 1 .. -o slate.svg")
