@@ -1,6 +1,7 @@
 import ./cave { Square }
 import ./puzzle
 import ./rules { Game, Place }
+import ./solver
 import ./svg { Element }
 
 fn file_of(seed: Int, story: Story) -> Text {
@@ -162,6 +163,22 @@ test "the heading names the cave, and says how the game stands" {
   expect lines[1].get("aria-label") == "cave -1" and lines[2].get("aria-label") == game.verdict()
 }
 
+test "a heading that says how soon a win can come is true of where it counts from" (
+  seed: u8,
+  luck: u64,
+) {
+  set_time_limit(120s)
+  game = hint.stray(seed, luck)
+  page = svg.parse(file_of(seed, game))
+  expect_laid_out(page, game.beats.size + 1)
+
+  // Unless it says otherwise, a player counts from the last panel.
+  verdict = page.select(is_chalked)[0].children[2].get("aria-label")
+  (_, some(beats)) = verdict.cut_text("can be won in ") else return
+  from = if verdict.contains("From its start") { game.puzzle.start } else { game.latest() }
+  expect solver.shortest_ending(game.puzzle.cave, from)?.size == beats.trim_suffix(".").to_int()
+}
+
 fn page_of(seed: Int, hint: Hint) -> Element {
   var file = List<u8>()
   draw_hint(seed, hint, piece => file.extend(piece))
@@ -251,8 +268,11 @@ test "the heading of a hint's slate says how the game stands" {
   expect page.select(is_chalked)[0].children[2].get("aria-label") == verdict
 }
 
-test "the heading of a long, lost game fits on the slate" {
-  verdict = "Lost on beat 100000. Go back to beat 100000. Off course since beat 20. Beats to go: 40. Beats wasted: 100000."
+test "the heading of a long game fits on the slate" {
+  verdict = each(
+    "Lost on beat 100000. Go back to beat 100000. Off course since beat 20. Beats to go: 40. Beats wasted: 100000.",
+    story.replay(puzzle.from_seed(1), "dr{".".repeat(998)}").verdict(),
+  )
   var file = List<u8>()
   draw(1, story.replay(puzzle.from_seed(1), ""), verdict, piece => file.extend(piece))
   expect_laid_out(svg.parse(file.utf8() else panic("not UTF-8")), 1)
