@@ -244,7 +244,7 @@ pub fn Story.verdict(self) -> Text {
     :wakeful => {
       heard = game.notes.count(place => place is :heard)
       outlook = if can_be_won(@puzzle.cave, game) {
-        "The cave can be won in {best}."
+        "From its start, the cave can be won in {best}."
       } else {
         "The game can't be won any more."
       }
