@@ -248,3 +248,61 @@ test "of a wait that loses the game, the beats that can be kept are periods" wit
       == refusal(1, "no ending can follow these moves, so go back to '..'")
   })
 }
+
+// These are the moves of a game in cave 38 that has so many beats, most of them in waits.
+fn long_game(beats: Int) -> Text { "38 l{"w".repeat(132)}{".".repeat(beats - 987)}" }
+
+fn panels_saved() -> Int { read_file("slate.svg")?.count("<g class='panel'") else 0 }
+
+test "a game of 1,000 beats is drawn whole, and the solver's beats don't count" with scenarios {
+  set_time_limit(120s)
+  with_tool(() => {
+    expect says("play {long_game(1000)} -o slate.svg").starts_with("After 1,000 beats")
+    expect panels_saved() == 1 + 1000
+    expect says("solve {long_game(1000)} -o slate.svg").contains("asleep after 1,020 beats")
+    expect panels_saved() == 1 + 1020
+    _ = hint_for("{long_game(1000)} --show 3 -o slate.svg")
+    expect panels_saved() == 1 + 1000 + 3
+  })
+}
+
+test "a longer game is refused, and leaves the old slate as it was" with scenarios {
+  with_tool(() => {
+    too_long = refusal(2, "a game of 1,001 beats is too long to draw, since the limit is 1,000")
+    _ = says("play 1 -o slate.svg")
+    slate = read_file("slate.svg")
+    for command in [
+      "play", "solve", "play -o slate.svg", "solve -o slate.svg", "hint -o slate.svg",
+    ] {
+      expect run_command("{command} {long_game(1001)}") == too_long
+    }
+
+    expect read_file("slate.svg") == slate
+    expect hint_for(long_game(1001)) == [
+      "Off course since beat 1. Beats to go: 21. Beats wasted: 1006.",
+      "Next: hum note 2 right on beat 1002.",
+    ]
+  })
+}
+
+test "the beats that a hint takes back count toward the limit" with scenarios {
+  with_tool(() => {
+    moves = "1 dr{".".repeat(984)}..ul.dr.u...l.."
+    expect hint_for(moves)[0].starts_with("Lost on beat 999.")
+    expect run_command("hint {moves} -o slate.svg").stderr.contains("1,001 beats is too long")
+  })
+}
+
+test "a move that isn't allowed, or a game that can't be solved, is reported first" with scenarios {
+  with_tool(() => {
+    waits = "l{"w".repeat(140)}"
+    for command in ["play", "solve", "hint -o slate.svg"] {
+      expect run_command("{command} 38 {waits}r")
+        == refusal(2, "move 142 (right) runs into the eel's own neck")
+    }
+
+    expect run_command("solve 38 {waits}dw")
+      == refusal(1, "no ending can follow these moves, so go back to '{waits}d....'")
+    expect run_command("play 38 {waits}dw").stderr.contains("too long to draw")
+  })
+}
