@@ -9,6 +9,9 @@ import ./puzzle { Puzzle }
 import ./rules
 import ./story { Beat, Story }
 
+// A slate has a panel for every beat, so a game in which the player took more than this gets none.
+pub const most_beats = 1000
+
 const most_columns = 4
 const margin = 50
 const width = most_columns * panel.width + 2 * margin
@@ -18,10 +21,14 @@ const heading_height = 190
 data Scene { number: Size, beat: Beat?, remarks: Remarks = Remarks {} }
 
 pub fn draw<E>(seed: Int, story: Story, verdict: Str, add: fn([u8]) fails E) {
+  proved require story.player_beats() <= most_beats
+
   lay_out(seed, story.puzzle, verdict, scenes_of(story), add)
 }
 
 pub fn draw_hint<E>(seed: Int, hint: Hint, add: fn([u8]) fails E) {
+  proved require hint.played.player_beats() <= most_beats
+
   var scenes = scenes_of(hint.played)
   for edit scene in scenes[hint.kept + 1..] { scene.remarks.is_struck = true }
   if hint.off_course_since is some(beat) { scenes[beat].remarks.is_underlined = true }

@@ -87,6 +87,8 @@ pub fn Story.position(self, count: Size) -> Game { game_after(@puzzle, @beats, c
 
 pub fn Story.latest(self) -> Game { game_after(@puzzle, @beats, @beats.size) }
 
+pub fn Story.player_beats(self) -> Size { @beats.count(beat => beat.hand == :player) }
+
 fn Story.play(edit self, hand: Hand, move: Move) {
   game = @latest().play(@puzzle.cave, move)
   @beats.push(Beat { hand, move, game })
