@@ -9,7 +9,7 @@ None.
 3. The turtle only falls asleep if it hears the whole tune, in order.
 4. Every cave can be solved.
 5. The solver's ending wins by the same rules that I play by, and no ending is shorter.
-6. The slate shows the game as it was played: a panel for each beat, with the solver's in yellow.
+6. The slate shows the game as it was played: a panel for each beat, with the solver's in yellow. If it can't show every beat, it isn't written at all.
 7. The same seed always gives me the same cave.
 8. A hint never misleads me. If I keep playing its `Play:` line, however few moves at a time, the turtle falls asleep in exactly the beats that it said.
 9. A hint never takes back a move that could have been kept.
@@ -26,6 +26,7 @@ None.
 - The mouth may glide into the square that the tail is leaving.
 - Moves may be in capitals, and spaces between them are ignored.
 - A move that isn't allowed, or that comes after the game has ended, is refused. No slate is written then, nor when the solver finds no ending.
+- A move that isn't allowed is reported before a game that's too long to draw. When `solve` refuses such a game, it doesn't give the ending.
 - A `w` after the game has ended is refused as any move is, and not because nothing would happen.
 - The move number in a refusal counts the letters that I typed, spaces aside. Every other number is in beats, even `--show`'s.
 - When `hint` or `solve` gives my moves back, a wait that's kept whole is written `w`, even if I typed `W`. My periods stay periods, and the solver's moves never use `w`.

@@ -43,7 +43,7 @@ Command is cli.Cli
 HintOptions is cli.Cli { show as "--show N", out as "-o --out" }
 Output is cli.Cli { out as "-o --out" }
 
-type Failure = bad_move(Text) | no_ending(Text) | write_failed(Text)
+type Failure = bad_move(Text) | no_ending(Text) | too_long(Text) | write_failed(Text)
 
 fn story_of(seed: Int, moves: Text?) -> Story {
   story.replay(puzzle.from_seed(seed), moves else "") catch bad {
@@ -52,15 +52,22 @@ fn story_of(seed: Int, moves: Text?) -> Story {
 }
 
 fn finish(edit game: Story) {
-  played = game.beats.size
   if not game.finish() {
     kept = game.letters_up_to(game.moves_worth_keeping())
     advice = if kept.is_empty() { "start again" } else { "go back to '{kept}'" }
     fail Failure.no_ending("no ending can follow these moves, so {advice}")
   }
+}
 
-  if game.beats.size > played {
-    io.print_error("The solver's ending: {story.letters_of(game.beats[played..])}")
+fn check_drawable(game: Story) {
+  claim succeeds == (game.player_beats() <= 1000)
+
+  beats = game.player_beats()
+  if beats > slate.most_beats {
+    limit = slate.most_beats.with_commas()
+    fail Failure.too_long(
+      "a game of {beats.with_commas()} beats is too long to draw, since the limit is {limit}"
+    )
   }
 }
 
@@ -71,12 +78,19 @@ fn write_slate(out: Path?, fill: fn(fn([u8]) fails io.Error) fails io.Error) {
 }
 
 fn draw(seed: Int, game: Story, output: Output) {
+  check_drawable(game)
+  ending = game.beats[game.player_beats()..]
+  if not ending.is_empty() {
+    io.print_error("The solver's ending: {story.letters_of(ending)}")
+  }
+
   verdict = game.verdict()
   write_slate(output.out?.path(), add => slate.draw(seed, game, verdict, add))
   io.print_error(verdict)
 }
 
 fn give_hint(seed: Int, game: Story, options: HintOptions) {
+  if options.out is not none { check_drawable(game) }
   advice = Hint(game, options.show?.count else 0)
 
   // The slate goes first, so that no lines are printed if it can't be written.
@@ -110,7 +124,7 @@ fn main() -> u8 {
   run(command) catch failure {
     return match failure {
       :no_ending(message) => report(1, message)
-      :bad_move(message) => report(2, message)
+      :bad_move(message) | :too_long(message) => report(2, message)
       :write_failed(message) => report(3, message)
     }
   }

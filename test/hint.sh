@@ -2,13 +2,15 @@
 # Asks the built program, $PROGRAM, for hints. It runs in an empty folder.
 set -eu
 
-# This is the longest game that fits in one argument on Linux. A hint keeps it all, and its slate
-# has one more panel for each move that's shown.
+# This is the longest game that fits in one argument on Linux. A hint keeps it all.
 moves=dr$(head -c 131069 /dev/zero | tr '\0' .)
 "$PROGRAM" hint 1 "$moves" --show 99 > said
 ending=$(sed -n "s/^Play: 'dr[.]* \(.*\)'$/\1/p" said)
 grep -q "Beats to go: ${#ending}\." said
-[ "$("$PROGRAM" hint 1 "$moves" --show 2 -o /dev/stdout | grep -c "^<g class='panel'")" = 131074 ]
+
+# This is the longest that's drawn. Its slate has one more panel for each move that's shown.
+moves=dr$(head -c 998 /dev/zero | tr '\0' .)
+[ "$("$PROGRAM" hint 1 "$moves" --show 2 -o /dev/stdout | grep -c "^<g class='panel'")" = 1003 ]
 
 # This game is nearly as long, and is only lost on its last beat.
 kept=dr$(head -c 131040 /dev/zero | tr '\0' .)..ul.dr.u...

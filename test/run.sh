@@ -19,8 +19,19 @@ done
 "$PROGRAM" solve 3 ld -o second.svg 2> /dev/null
 cmp first.svg second.svg
 
-# This is the longest game that fits in one argument on Linux.
-moves=dr$(head -c 131069 /dev/zero | tr '\0' .)
-[ "$("$PROGRAM" play 1 "$moves" 2> /dev/null | panels)" = 131072 ]
+# This is the longest game that's drawn.
+moves=dr$(head -c 998 /dev/zero | tr '\0' .)
+[ "$("$PROGRAM" play 1 "$moves" 2> /dev/null | panels)" = 1001 ]
 count=$("$PROGRAM" solve 1 "$moves" 2> said | panels)
 tr -d , < said | grep -q "asleep after $((count - 1)) beats"
+
+# This is the longest that fits in one argument on Linux. It leaves no file, not even a hidden one.
+moves=l$(head -c 131070 /dev/zero | tr '\0' w)
+mkdir empty
+for command in play solve hint; do
+  code=0
+  "$PROGRAM" "$command" 38 "$moves" -o empty/slate.svg > printed 2> said || code=$?
+  [ "$code" = 2 ]
+  grep -q "983,022 beats is too long to draw" said
+  [ -z "$(cat printed; ls -A empty)" ]
+done

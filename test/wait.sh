@@ -6,9 +6,9 @@ repeat() { head -c "$2" /dev/zero | tr '\0' "$1"; }
 
 # After one glide left in cave 38, the eel can swallow and hum the same note forever. Those waits
 # draw the same slate as periods do.
-"$PROGRAM" play 38 "l$(repeat w 500)" -o waited.svg 2> /dev/null
+"$PROGRAM" play 38 "l$(repeat w 133)" -o waited.svg 2> /dev/null
 panels=$(grep -c "^<g class='panel'" waited.svg)
-[ "$panels" -gt 3000 ]
+[ "$panels" -gt 990 ]
 "$PROGRAM" play 38 "l$(repeat . $((panels - 2)))" -o counted.svg 2> /dev/null
 cmp waited.svg counted.svg
 
