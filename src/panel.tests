@@ -86,6 +86,13 @@ fn expect_turtle(drawing: Element, grid: Grid, square: Square, mood: Mood) {
   expect turtle.children.any(each => each.name == "circle") == (mood == :startled)
 }
 
+// The "zz" is whatever is drawn between the turtle and the eel.
+pub fn snore_in(drawing: Element) -> Element? {
+  layers = drawing.select(each => each.name == "path" or each.get("class").starts_with("turtle"))
+  turtle = layers.find_where(each => each.name == "g") else panic("no turtle")
+  if layers[turtle + 1].get("class") == "eel" { none } else { layers[turtle + 1] }
+}
+
 fn expect_eel(drawing: Element, grid: Grid, swimmer: Eel) {
   body = swimmer.body
   [mouth, neck, belly, tail] = body

@@ -189,6 +189,16 @@ fn caption_of(drawing: Element) -> Element {
   drawing.select(each => each.get("aria-label") != "")[0]
 }
 
+test "a turtle in the top left corner snores below the caption" {
+  var game = story.replay(puzzle.from_seed(2), "")
+  expect game.finish()
+  last = panels_in(svg.parse(file_of(2, game)))[17]
+  snore = panel.snore_in(last) else panic("no snore")
+
+  // These are the middles of lines that are 2 wide, so this leaves a line's width between them.
+  expect bounds_of(snore).top - bounds_of(caption_of(last)).bottom > 4.0
+}
+
 // Has the solver play on to the beat that the Next line names, and finds the mouth or the tail.
 fn square_named(played: Story, kept: Size, lines: [Text]) -> Square? {
   line = try lines.first_where(each => each.contains(" note "))
