@@ -68,6 +68,7 @@ fn Grid.is_along(self, stroke: [Spot], square: Square, side: Direction) -> Bool 
 pub fn expect_position(drawing: Element, room: Cave, game: Game) {
   grid = Grid { frame: walls_in(drawing).frame }
   expect_turtle(drawing, grid, room.turtle, game.mood())
+  expect_snore(drawing, grid, room.turtle, game.mood())
   expect_eel(drawing, grid, game.eel)
   expect_notes(drawing, grid, game)
 }
@@ -91,6 +92,44 @@ pub fn snore_in(drawing: Element) -> Element? {
   layers = drawing.select(each => each.name == "path" or each.get("class").starts_with("turtle"))
   turtle = layers.find_where(each => each.name == "g") else panic("no turtle")
   if layers[turtle + 1].get("class") == "eel" { none } else { layers[turtle + 1] }
+}
+
+// A sleeping turtle has two z's near it, which read the right way round and touch no other chalk.
+fn expect_snore(drawing: Element, grid: Grid, turtle: Square, mood: Mood) {
+  expect (snore_in(drawing) is not none) == (mood == :asleep)
+  snore = snore_in(drawing) else return
+  letters = snore.strokes()
+  expect letters.size == 2
+
+  others =
+    drawing.select(each => each.name == "path" and each != snore).flat_map(path => path.strokes())
+  for at, letter in letters {
+    [a, b, c, d] = letter else panic("a z has four corners")
+    expect a.x == c.x and b.x == d.x and a.y == b.y and c.y == d.y and a.x < b.x and a.y < c.y
+    expect grid.gap(a, b) > 0.12 and grid.gap(a, c) > 0.12
+    expect letter.all(corner => grid.gap(corner, grid.middle(turtle)) < 1.25)
+
+    // Lines of chalk are 0.05 of a square wide.
+    ink = spots_along(letter)
+    for stroke in others + [letters[1 - at]] {
+      expect spots_along(stroke).all(spot => ink.all(own => grid.gap(own, spot) > 0.06))
+    }
+  }
+}
+
+// Fills in the straight lines between a stroke's corners, with a spot for every pixel or so.
+fn spots_along(stroke: [Spot]) -> List<Spot> {
+  var spots: List<Spot> = [stroke[0]]
+  for at in 1..stroke.size {
+    (from, to) = (stroke[at - 1], stroke[at])
+    steps = from.distance_to(to).ceil().to_int() else panic("not a distance")
+    for step in 1..=steps {
+      share = F64(step) / F64(steps)
+      spots.push(Spot { x: from.x + share * (to.x - from.x), y: from.y + share * (to.y - from.y) })
+    }
+  }
+
+  spots
 }
 
 fn expect_eel(drawing: Element, grid: Grid, swimmer: Eel) {
@@ -302,9 +341,15 @@ test "a cross hides no note, and still shows, on a crowded square" {
   expect_cross(drawing, remarks_in(drawing)[0], at(1, 1))
 }
 
-fn panel_of(edit rng: Rng, room: Cave, game: Game, remarks: Remarks = Remarks {}) -> Element {
+fn panel_of(
+  edit rng: Rng,
+  room: Cave,
+  game: Game,
+  remarks: Remarks = Remarks {},
+  caption: Str = "",
+) -> Element {
   walls = shared_walls(edit rng, room)
-  drawing = draw(edit rng, room, game, "", remarks)
+  drawing = draw(edit rng, room, game, caption, remarks)
   svg.parse("<svg><defs>{walls.xml()}</defs>{drawing.xml()}</svg>").children[1]
 }
 
@@ -358,6 +403,18 @@ fn panel_after(seed: Int, letters: Str) -> (Element, Game) {
   game = played(level.cave, level.start, moves_in(letters))
   var rng = random.new(0)
   (panel_of(edit rng, level.cave, game), game)
+}
+
+test "the snore is easy to read in each nook, under the longest caption with its underline" {
+  seeds = [2, 1, 9, 13, 4, 15, 3, 0, 11, 6]
+  nook = each(0..seeds.size)
+  level = puzzle.from_seed(seeds[nook])
+  expect level.cave.turtle == at(nook / cave.height * (cave.width - 1), nook % cave.height)
+
+  game = played(level.cave, level.start, level.solution)
+  var rng = random.new(nook)
+  drawing = panel_of(edit rng, level.cave, game, Remarks { is_underlined: true }, "1040. right")
+  expect_position(drawing, level.cave, game)
 }
 
 test "notes that are swallowed together stay in the mouth, when it faces the turtle or a wall" {
