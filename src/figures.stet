@@ -65,15 +65,19 @@ pub fn turtle(square: Square, mood: Mood) -> Html {
 
   middle = middle_of(square)
   facing = if square.x == 0 { 1 } else { -1 }
-  snore: Html = if mood == :asleep {
-    "<path d='M0 -14h5l-5 5h5M9 -23h7l-7 7h7' transform='translate({middle}) translate({facing * 6 - 8} -18)'/>"
-  } else {
-    ""
-  }
+  zz: Html = if mood == :asleep { snore(middle, F64(facing)) } else { "" }
 
   """
-    <g class='turtle {mood}' transform='translate({middle}) scale({facing} 1)' stroke-width='1.7'><path d='M-16 6C-16 -14 8 -14 8 6Z' fill='currentColor' fill-opacity='.25'/><path d='M-14 -1L-8 1L-4 -3L0 1L6 -1M-8 1V6M0 1V6M-4 -3V-9' stroke-width='1.1'/><path d='M-12 7v4h4v-4M0 7v4h4v-4M-16 5l-2 2'/>{face}</g>{snore}
+    <g class='turtle {mood}' transform='translate({middle}) scale({facing} 1)' stroke-width='1.7'><path d='M-16 6C-16 -14 8 -14 8 6Z' fill='currentColor' fill-opacity='.25'/><path d='M-14 -1L-8 1L-4 -3L0 1L6 -1M-8 1V6M0 1V6M-4 -3V-9' stroke-width='1.1'/><path d='M-12 7v4h4v-4M0 7v4h4v-4M-16 5l-2 2'/>{face}</g>{zz}
     """
+}
+
+// Two z's that rise from the turtle's head and drift back over its shell. They stay on its square,
+// where nothing else is drawn, and they aren't mirrored with it.
+fn snore(middle: Point, facing: F64) -> Html {
+  small = Point { x: middle.x + 16.0 * facing - 2.5, y: middle.y - 7.0 }
+  large = Point { x: middle.x + 8.0 * facing - 3.5, y: middle.y - 16.0 }
+  "<path d='M{small}h5l-5 5h5M{large}h7l-7 7h7' stroke-width='1.6'/>"
 }
 
 // Returns a point on a smooth curve through the eel. The middle of the mouth's square is at 0, and
