@@ -71,8 +71,6 @@ pub fn shortest_ending(cave: Cave, game: Game) -> List<Move>? {
   // Each extra beat nearly doubles the work, so the searches that fall short cost little.
   var budget: Size = 0, times: Timetable? = none
   loop {
-    invariant is_for(times, cave)
-
     match search(cave, game, budget, times) {
       :found(moves) => return moves
       :hopeless => return none

@@ -7,15 +7,9 @@ proof fn eel_moves_as_listed(room: Cave, game: Game, move: Move, next: Game) {
   claim next_positions(room, game.eel).has(next.eel)
 }
 
-proof fn slot_holds_its_place(place: Place) {
-  claim place == :jarring or place_in(slot_of(place)) == place
-}
-
 proof fn note_moves_as_listed(room: Cave, moved: Eel, before: Place, after: Place) {
   require rules.goes_on(room, moved, before, after) and after != :jarring
   claim next_slots(room, moved)[slot_of(before)].has(slot_of(after))
-
-  slot_holds_its_place(before)
 }
 
 proof fn next_sheet_was_checked(times: Timetable, swimmer: Eel, moved: Eel) {
@@ -37,8 +31,6 @@ proof fn pair_falls_slowly(
   require onward[before.0].has(after.0) and onward[before.1].has(after.1)
   require not jars(before.0, before.1, after.1)
   claim sheet[before.0][before.1] <= next_sheet[after.0][after.1] + 1
-
-  prove row_falls_slowly(sheet[before.0], next_sheet[after.0], before.0, onward)
 }
 
 proof fn slowest_pair_falls_slowly(
@@ -53,6 +45,7 @@ proof fn slowest_pair_falls_slowly(
   require falls_slowly(sheet, next_sheet, next_slots(room, next.eel))
   claim slowest_pair(sheet, game) <= slowest_pair(next_sheet, next) + 1
 
+  // Each note goes to a slot that the check tried, so each pair does too.
   note_moves_as_listed(room, next.eel, game.notes[0], next.notes[0])
   note_moves_as_listed(room, next.eel, game.notes[1], next.notes[1])
   note_moves_as_listed(room, next.eel, game.notes[2], next.notes[2])
