@@ -16,6 +16,7 @@ None.
 10. A hint never shows more moves than I asked for, in words or on the slate.
 11. A `w` plays just as that many periods would, and draws the same slate.
 12. A wait never goes past the first thing that happens, and never hangs. What can happen is that a note is swallowed, is hummed, or reaches the turtle.
+13. A game is only called lost if it really can't be won, never because the search was long.
 
 ## Other rules that a player would notice
 - If two echoes meet the mouth on one beat, both are swallowed, the earlier note of the tune first. They go down in single file, so the second comes out a beat after the first.
@@ -40,4 +41,6 @@ None.
 - A hint that's refused, or whose slate can't be written, prints nothing on standard output. It says why on standard error, as `play` does. If its lines can't be printed, it exits with 3.
 - On a hint's slate, the beats that aren't kept come before the yellow ones, so two panels may have the same number.
 - The heading of a hint's slate names the beat to go back to, and not the moves, which might not fit.
+- An answer comes within ten seconds, however long the ending is.
+- A sleeping turtle's "zz" is on its own square, above its head.
 - Orange chalk goes over the eel and under the notes, and a strike keeps clear of the turtle.
