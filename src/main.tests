@@ -56,6 +56,21 @@ test "solve finishes the game from where the player left it" with scenarios {
     expect says("solve 1 .drd....d.....") == says("play 1 .drd....d.....")
     expect run_command("solve 1 ....")
       == refusal(1, "no ending can follow these moves, so go back to '.'")
+    expect run_command("solve 21 .")
+      == refusal(1, "no ending can follow these moves, so start again")
+  })
+}
+
+test "solve gives its ending before it saves the slate" with scenarios {
+  with_tool(() => {
+    ending = "The solver's ending: uu........\n"
+    verdict = "The turtle is asleep after 14 beats, the fewest possible.\n"
+    expect run_command("solve 5 rrdl -o slate.svg")
+      == CommandResult { exit_code: 0, stderr: ending + verdict }
+
+    unsaved = run_command("play 5 -o missing/slate.svg").stderr
+    expect run_command("solve 5 rrdl -o missing/slate.svg")
+      == CommandResult { exit_code: 3, stderr: ending + unsaved }
   })
 }
 
@@ -137,6 +152,10 @@ test "a hint shows as many moves as it's asked for, if the ending has that many"
     expect hint_for("5 'RDL .' --show 3") == hint_for("5 rdl.") + ["Play: 'rdl. uu.'"]
     expect hint_for("7 ddr..r. --show 2") == hint_for("7 ddr..r.") + ["Play: 'ddr. rr'"]
     expect hint_for("21 . --show 1") == hint_for("21 .") + ["Play: 'd'"]
+    expect hint_for("1 .drd....d.... --show 5")
+      == ["On course. Beats to go: 1.", "Next: let the notes fly.", "Play: '.drd....d.... .'"]
+    expect hint_for("-1 --show +2")
+      == ["On course. Beats to go: 18.", "Next: swallow note 2 on beat 2.", "Play: 'uu'"]
     for many in ["6", "+6", "99", "9".repeat(30)] {
       expect hint_for("1 .drd.... --show {many}")
         == hint_for("1 .drd....") + ["Play: '.drd.... d.....'"]
@@ -174,8 +193,10 @@ test "a hint's lines are printed once its slate is saved, and not if it can't be
     slate = read_file("slate.svg") else panic("no slate")
     expect slate.contains("Lost on beat 5.") and slate.count("<g class='panel'") == 1 + 7 + 2
 
-    expect run_command("hint 1 -o missing/slate.svg")
-      == refusal(3, "couldn't write the slate: \"missing/slate.svg\": no such file or folder")
+    for seed in [1, 5] {
+      expect run_command("hint {seed} -o missing/slate.svg")
+        == refusal(3, "couldn't write the slate: \"missing/slate.svg\": no such file or folder")
+    }
   })
 }
 
@@ -188,6 +209,8 @@ test "a w plays as that many periods would, and draws the same slate" with scena
     expect run_command("play 5 'rrdluu w w'") == run_command("play 5 rrdluu......")
     expect run_command("solve 5 rrdluu.w") == run_command("solve 5 rrdluu...")
     expect says("play 1 ww") == "Note 2 came out of turn on beat 4, and startled the turtle.\n"
+    expect run_command("play 1 ww -o slate.svg")
+      == CommandResult { exit_code: 0, stderr: says("play 1 ....") }
     expect hint_for("5 rrdluuwww") == ["On course. Beats to go: 0.", "The turtle is asleep."]
 
     _ = hint_for("25 rrwu --show 2 -o waited.svg")
@@ -241,6 +264,12 @@ test "a wait that's kept is given back as a w, and periods as periods" with scen
 test "of a wait that loses the game, the beats that can be kept are periods" with scenarios {
   with_tool(() => {
     expect hint_for("5 w --show 3") == hint_for("5 .... --show 3")
+    expect hint_for("5 w --show 3") == [
+      "Lost on beat 3. Go back to '..'.",
+      "Off course since beat 1. Beats to go: 14. Beats wasted: 2.",
+      "Next: swallow note 1 on beat 3.",
+      "Play: '.. rdl'",
+    ]
     expect hint_for("5 w")[0] == "Lost on beat 3. Go back to '..'."
     expect hint_for("1 ww")[0] == "Lost on beat 2. Go back to 'w'."
     expect hint_for("21 w")[0] == "Lost on beat 1. Start again."
