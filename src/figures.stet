@@ -185,8 +185,8 @@ pub fn echo(edit rng: Rng, note: Note, at: Point, direction: Direction) -> Html 
 }
 
 // A bead moves half a square down the eel on each beat. Any that have to queue wait in its cheeks.
-pub fn bead_middle(swimmer: Eel, wait: Int) -> Point {
-  crept = rules.passage_beats - wait
+pub fn bead_middle(swimmer: Eel, countdown: Int) -> Point {
+  crept = rules.passage_beats - countdown
   if crept < 0 {
     return flank(swimmer, 0.0, if crept == -1 { 12.0 } else { -12.0 })
   }

@@ -39,7 +39,7 @@ pub fn Hint.new(take played: Story, most_shown: Size) -> Hint {
 
   var solved = copy played, kept = played.beats.size
   if not solved.finish() {
-    kept = played.moves_worth_keeping()
+    kept = played.beats_worth_keeping()
     solved.go_back_to(kept)
     if not solved.finish() { panic("the game can be won after the moves that are kept") }
   }

@@ -53,7 +53,7 @@ fn story_of(seed: Int, moves: Text?) -> Story {
 
 fn finish(edit game: Story) {
   if not game.finish() {
-    kept = game.letters_up_to(game.moves_worth_keeping())
+    kept = game.letters_up_to(game.beats_worth_keeping())
     advice = if kept.is_empty() { "start again" } else { "go back to '{kept}'" }
     fail Failure.no_ending("no ending can follow these moves, so {advice}")
   }

@@ -163,7 +163,7 @@ fn expect_notes(drawing: Element, grid: Grid, game: Game) {
     mark = marks[note]
     match place {
       :echo(square, direction) => expect_echo(mark, grid, square, direction)
-      :bead(wait) => expect_bead(mark, grid, game.eel, wait)
+      :bead(countdown) => expect_bead(mark, grid, game.eel, countdown)
       :heard | :jarring => expect_quaver(mark, grid, is_crossed_out: place is :jarring)
     }
 
@@ -220,11 +220,11 @@ fn expect_echo(mark: Element, grid: Grid, square: Square, direction: Direction) 
 }
 
 // A bead spends a beat in the front half of each square of the eel, and a beat in the back half.
-fn expect_bead(mark: Element, grid: Grid, swimmer: Eel, wait: Int) {
+fn expect_bead(mark: Element, grid: Grid, swimmer: Eel, countdown: Int) {
   [mouth, neck, belly, tail] = swimmer.body
   (x, y) = (F64(mouth.x), F64(mouth.y))
   (left_x, left_y) = (y - F64(neck.y), F64(neck.x) - x)
-  expected = match wait {
+  expected = match countdown {
     10 => grid.spot(x - 0.3 * left_x, y - 0.3 * left_y)  // These two are queuing in the cheeks.
     9 => grid.spot(x + 0.3 * left_x, y + 0.3 * left_y)
     8 => grid.between(neck, mouth, 1.25)

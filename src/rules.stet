@@ -20,11 +20,11 @@ pub table Move | letter: Char | direction: Direction? {
 }
 
 // The number of beats until a swallowed note is hummed out.
-pub type Wait = u8 where 1 <= it < passage_beats + tune_size
+pub type Countdown = u8 where 1 <= it < passage_beats + tune_size
 
 pub type Place =
   | echo(Square, Direction)  // loose in the cave
-  | bead(Wait)               // inside the eel
+  | bead(Countdown)          // inside the eel
   | heard                    // it reached the turtle in its turn
   | jarring                  // it reached the turtle out of turn
 
@@ -96,7 +96,7 @@ pub fn Game.play(self, cave: Cave, move: Move) -> Game {
 
   for note in 0..tune_size {
     if notes[note] is :echo(square, _) and square == moved.mouth() {
-      notes[note] = :bead(u8(next_wait(notes)))
+      notes[note] = :bead(u8(next_countdown(notes)))
     }
   }
 
@@ -146,7 +146,7 @@ fn drift(cave: Cave, eel: Eel, place: Place, is_due: Bool) -> Place {
     :echo(square, _) if square == eel.mouth() => place  // The eel has glided onto it.
     :echo(square, direction) => fly(cave, square, direction, is_due)
     :bead(1) => fly(cave, eel.tail(), eel.tail_direction(), is_due)
-    :bead(wait) => :bead(wait - 1)
+    :bead(countdown) => :bead(countdown - 1)
     :heard | :jarring => place
   }
 }
@@ -176,25 +176,25 @@ pub fn fates(cave: Cave, eel: Eel, place: Place) -> List<Place> {
 }
 
 // Returns 0 for a note that isn't inside the eel.
-pub fn Place.wait(self) -> Int {
-  if self is :bead(wait) { wait } else { 0 }
+fn Place.countdown(self) -> Int {
+  if self is :bead(countdown) { countdown } else { 0 }
 }
 
 // A note that's swallowed on the same beat as another goes down one beat behind it.
-fn next_wait(notes: Notes) -> Int { max(passage_beats, longest_wait(notes) + 1) }
+fn next_countdown(notes: Notes) -> Int { max(passage_beats, longest_countdown(notes) + 1) }
 
-fn longest_wait(notes: Notes) -> Int {
+fn longest_countdown(notes: Notes) -> Int {
   [a, b, c] = notes
-  max(a.wait(), max(b.wait(), c.wait()))
+  max(a.countdown(), max(b.countdown(), c.countdown()))
 }
 
 // No two beads are due out on the same beat, and a bead is only held up by those ahead of it.
 fn is_single_file(notes: Notes) -> Bool {
-  (a, b, c) = (notes[0].wait(), notes[1].wait(), notes[2].wait())
+  (a, b, c) = (notes[0].countdown(), notes[1].countdown(), notes[2].countdown())
   beads = a.sign() + b.sign() + c.sign()
   (a == 0 or (a != b and a != c))
     and (b == 0 or b != c)
-    and longest_wait(notes) < passage_beats + beads
+    and longest_countdown(notes) < passage_beats + beads
 }
 
 // What one beat may do to a note, given where the eel lies at the end of that beat.
@@ -202,12 +202,12 @@ pub spec fn goes_on(cave: Cave, eel: Eel, before: Place, after: Place) -> Bool {
   match before {
     :echo(square, direction) => if square == eel.mouth()
         or (square.toward(direction) == eel.mouth() and cave.is_water(eel.mouth())) {
-      after is :bead(wait) and wait >= 2 * eel.body.size
+      after is :bead(countdown) and countdown >= 2 * eel.body.size
     } else {
       flies(cave, square, direction, after)
     }
     :bead(1) => flies(cave, eel.tail(), eel.tail_direction(), after)
-    :bead(wait) => after is :bead(less) and less == wait - 1
+    :bead(countdown) => after is :bead(less) and less == countdown - 1
     :heard | :jarring => after == before
   }
 }
@@ -246,8 +246,8 @@ spec fn is_judged_fairly(before: Notes, after: Notes, note: Note) -> Bool {
 // A note that's swallowed is due out in eight beats, or else on the beat after another note. Those
 // that are swallowed together line up in the tune's order.
 spec fn joins_queue(before: Notes, after: Notes, note: Note) -> Bool {
-  (:echo(_, _), :bead(wait)) = (before[note], after[note]) else return true
-  (wait == 8 or any place in after { place is :bead(sooner) and sooner + 1 == wait })
+  (:echo(_, _), :bead(countdown)) = (before[note], after[note]) else return true
+  (countdown == 8 or any place in after { place is :bead(sooner) and sooner + 1 == countdown })
     and every later in note + 1..tune_size {
       if before[later] is :echo(_, _) { is_ahead(after[note], after[later]) }
     }

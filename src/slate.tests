@@ -30,7 +30,7 @@ const colors: List<Text> = ["#ff9fbd", "#8ad4ff", "#a4eb9b"]
 fn is_on(square: Square, place: Place, game: Game) -> Bool {
   match place {
     :echo(at, _) => at == square
-    :bead(wait) => game.eel.body[[3, 3, 2, 2, 1, 1, 0, 0, 0, 0][wait - 1]] == square
+    :bead(countdown) => game.eel.body[[3, 3, 2, 2, 1, 1, 0, 0, 0, 0][countdown - 1]] == square
     else => false
   }
 }

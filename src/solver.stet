@@ -208,7 +208,7 @@ fn beats_to_arrive(cave: Cave, eel: Eel, place: Place) -> Int {
   match place {
     :echo(square, direction) if cave.is_in_line(square, direction) => 1
     :echo(square, _) => (square.distance_to(eel.mouth()) + 1) / 2 + rules.passage_beats
-    :bead(wait) => wait
+    :bead(countdown) => countdown
     :heard | :jarring => 0
   }
 }

@@ -15,8 +15,8 @@ pub fn middles(swimmer: Eel, notes: Notes) -> [Point; rules.tune_size] {
   var marks = List<Mark>(), echoes = List<Echo>()
   for note, place in notes {
     match place {
-      :bead(wait) =>
-        marks.push(Mark { note, middle: figures.bead_middle(swimmer, wait), direction: none })
+      :bead(countdown) =>
+        marks.push(Mark { note, middle: figures.bead_middle(swimmer, countdown), direction: none })
       :echo(square, direction) => echoes.push(Echo { note, square, direction })
       :heard | :jarring => {}
     }
@@ -35,7 +35,7 @@ pub fn middles(swimmer: Eel, notes: Notes) -> [Point; rules.tune_size] {
 fn square_of(swimmer: Eel, place: Place) -> Square? {
   match place {
     :echo(square, _) => square
-    :bead(wait) => swimmer.body[max(rules.passage_beats - Int(wait), 0) / 2]
+    :bead(countdown) => swimmer.body[max(rules.passage_beats - Int(countdown), 0) / 2]
     :heard | :jarring => none
   }
 }

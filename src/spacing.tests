@@ -48,13 +48,15 @@ test "there's room for echoes beside the beads in an eel of any shape" {
   }
 
   swimmer = eel.lying_on(body) else return
-  for wait in 1..=rules.passage_beats {
-    bead = Place.bead(u8(wait))
-    echoes = echoes_around(body[(rules.passage_beats - wait) / 2])
+  for countdown in 1..=rules.passage_beats {
+    bead = Place.bead(u8(countdown))
+    echoes = echoes_around(body[(rules.passage_beats - countdown) / 2])
     for echo in echoes {
       for other in echoes { expect_room(swimmer, [bead, echo, other]) }
-      for other_wait in 1..=rules.passage_beats + 1 {
-        if other_wait != wait { expect_room(swimmer, [bead, echo, :bead(u8(other_wait))]) }
+      for other_countdown in 1..=rules.passage_beats + 1 {
+        if other_countdown != countdown {
+          expect_room(swimmer, [bead, echo, :bead(u8(other_countdown))])
+        }
       }
     }
   }

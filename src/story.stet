@@ -14,27 +14,39 @@ pub type Hand = player | solver
 pub data Beat { hand: Hand, move: Move, game: Game }
 
 // A `w` that the player typed, which stands for the beats at indexes `start..end`.
-data Pause { start: Size, end: Size }
+data Wait { start: Size, end: Size }
 
-// The pauses only affect how the moves are written, so they're kept apart from the beats.
+// The waits only affect how the moves are written, so they're kept apart from the beats.
 pub type Story {
   pub readonly puzzle: Puzzle,
   pub readonly beats: List<Beat> = [],
-  pauses: List<Pause> = [],
+  waits: List<Wait> = [],
 }
   // Whoever chose it, each beat follows from the one before by the rules.
   claim every at, beat in @beats {
     game_after(@puzzle, @beats, at).after(@puzzle.cave, beat.move) == beat.game
   }
 
-  claim every pause in @pauses { is_wait(@puzzle, @beats, pause) }
+  claim every wait in @waits { is_wait(@puzzle, @beats, wait) }
+
+// What the player asks for with one letter.
+pub type Step = beat(Move) | wait
+
+fn Step.name(self) -> Str {
+  match self {
+    :beat(move) => move.name
+    :wait => "wait"
+  }
+}
 
 data NothingHappens {}
+
+const wait_letter = 'w'
 
 // A move's number counts the letters that were typed, so a wait is one move, however long it is.
 pub type BadMove =
   | unknown(Char)
-  | blocked(number: Int, Move, Obstacle)
+  | blocked(number: Int, Step, Obstacle)
   | endless(number: Int)
   | too_late(number: Int)
 
@@ -42,7 +54,7 @@ pub fn BadMove.message(self) -> Text {
   match self {
     :unknown(letter) =>
       "'{letter}' isn't a move: use u, d, l and r to glide, . to lie still, and w to wait"
-    :blocked(number, move, obstacle) => "move {number} ({move.name}) runs into {obstacle.phrase}"
+    :blocked(number, step, obstacle) => "move {number} ({step.name()}) runs into {obstacle.phrase}"
     :endless(number) => "move {number} (wait) has no end, since nothing would happen"
     :too_late(number) => "the game is over before move {number}"
   }
@@ -59,11 +71,10 @@ pub fn replay(take puzzle: Puzzle, letters: Str) -> Story {
   for letter in letters.chars {
     if letter.is_space() { continue }
     number += 1
-    is_wait = letter is 'w' | 'W'
-    move = if is_wait { Move.still } else { move_for(letter) }
-    (if is_wait { story.wait() } else { story.play(:player, move) }) catch refusal {
+    step = step_for(letter)
+    story.play_step(step) catch refusal {
       match refusal {
-        Obstacle(obstacle) => fail BadMove.blocked(number, move, obstacle)
+        Obstacle(obstacle) => fail BadMove.blocked(number, step, obstacle)
         NothingHappens(_) => fail BadMove.endless(number)
         GameOver(_) => fail BadMove.too_late(number)
       }
@@ -73,9 +84,10 @@ pub fn replay(take puzzle: Puzzle, letters: Str) -> Story {
   story
 }
 
-fn move_for(letter: Char) -> Move {
-  Move.all.first_where(move => move.letter == letter.lower_ascii())
-    else fail BadMove.unknown(letter)
+fn step_for(letter: Char) -> Step {
+  small = letter.lower_ascii()
+  if small == wait_letter { return :wait }
+  :beat(Move.all.first_where(move => move.letter == small) else fail BadMove.unknown(letter))
 }
 
 fn game_after(puzzle: Puzzle, beats: [Beat], count: Int) -> Game {
@@ -94,12 +106,19 @@ fn Story.play(edit self, hand: Hand, move: Move) {
   @beats.push(Beat { hand, move, game })
 }
 
+fn Story.play_step(edit self, step: Step) {
+  match step {
+    :beat(move) => @play(:player, move)
+    :wait => @wait()
+  }
+}
+
 // Has the player lie still until something happens.
 fn Story.wait(edit self) {
   claim terminates
   claim @puzzle == old @puzzle and (old @beats).is_prefix_of(@beats)
   claim if succeeds {
-    @pauses == old @pauses + [Pause { start: (old @beats).size, end: @beats.size }]
+    @waits == old @waits + [Wait { start: (old @beats).size, end: @beats.size }]
   }
 
   // It's only refused if the game is over, or if nothing would ever happen.
@@ -113,7 +132,7 @@ fn Story.wait(edit self) {
   length = waiting.length(@puzzle.cave, @latest()) else fail NothingHappens {}
   start = @beats.size
   for done in 0..length {
-    invariant @puzzle == old @puzzle and @pauses == old @pauses
+    invariant @puzzle == old @puzzle and @waits == old @waits
     invariant (old @beats).is_prefix_of(@beats) and @beats.size == start + done
     invariant done == length
       or (@latest().mood() == :wakeful
@@ -126,13 +145,13 @@ fn Story.wait(edit self) {
     @play(:player, :still)
   }
 
-  @pauses.push(Pause { start, end: @beats.size })
+  @waits.push(Wait { start, end: @beats.size })
 }
 
 // A wait is one beat or more of lying still, and something happens on just the last of them.
-spec fn is_wait(puzzle: Puzzle, beats: [Beat], pause: Pause) -> Bool {
-  pause.start < pause.end <= beats.size
-    and every at in pause.start..pause.end { is_beat_of_wait(puzzle, beats, at, pause.end) }
+spec fn is_wait(puzzle: Puzzle, beats: [Beat], wait: Wait) -> Bool {
+  wait.start < wait.end <= beats.size
+    and every at in wait.start..wait.end { is_beat_of_wait(puzzle, beats, at, wait.end) }
 }
 
 spec fn is_beat_of_wait(puzzle: Puzzle, beats: [Beat], at: Int, end: Int) -> Bool {
@@ -147,7 +166,7 @@ pub fn Story.go_back_to(edit self, count: Size) {
   claim @puzzle == old @puzzle and @beats == (old @beats).first_items(count)
 
   @beats.truncate(count)
-  @pauses.retain(pause => pause.end <= count)
+  @waits.retain(wait => wait.end <= count)
 }
 
 // Has the solver play to the end. Returns false if the game can't be won any more.
@@ -185,8 +204,8 @@ pub spec fn is_played_by_solver(beats: [Beat], from: Size, moves: [Move]) -> Boo
   }
 }
 
-// Returns the most moves, from the start, after which the game could still be won.
-pub fn Story.moves_worth_keeping(self) -> Size {
+// Returns the most beats, from the start, after which the game could still be won.
+pub fn Story.beats_worth_keeping(self) -> Size {
   claim result <= @beats.size
   claim every later in result + 1..@beats.size + 1 { @is_lost_after(later) }
 
@@ -222,10 +241,10 @@ pub fn letters_of(beats: [Beat]) -> Text { beats.map(beat => "{beat.move.letter}
 // periods, since a `w` would play the rest of it too.
 pub fn Story.letters_up_to(self, count: Size) -> Text {
   var letters = "", written = 0
-  for pause in @pauses {
-    if pause.end > count { break }
-    letters.add("{letters_of(@beats[written..pause.start])}w")
-    written = pause.end
+  for wait in @waits {
+    if wait.end > count { break }
+    letters.add("{letters_of(@beats[written..wait.start])}{wait_letter}")
+    written = wait.end
   }
 
   letters + letters_of(@beats[written..count])

@@ -30,7 +30,7 @@ test "the solver finishes a game, or else says just how far back to go" (
   }
 
   expect story.beats == before.beats
-  kept = story.moves_worth_keeping()
+  kept = story.beats_worth_keeping()
   var saved = replay(story.puzzle, letters_of(story.beats[..kept]))
   var doomed = replay(story.puzzle, letters_of(story.beats[..kept + 1]))
   expect saved.finish() and not doomed.finish()

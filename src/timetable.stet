@@ -46,7 +46,7 @@ fn slowest_pair(sheet: Sheet, game: Game) -> Int {
 fn slot_of(place: Place) -> Slot {
   match place {
     :echo(square, direction) => 4 * (cave.width * Int(square.y) + Int(square.x)) + Int(direction)
-    :bead(wait) => first_bead + Int(wait) - 1
+    :bead(countdown) => first_bead + Int(countdown) - 1
     :heard | :jarring => arrived
   }
 }

@@ -50,7 +50,7 @@ fn is_eventful(before: Game, after: Game) -> Bool {
   any note in 0..rules.tune_size {
     match before.notes[note] {
       :echo(_, _) => after.notes[note] is not :echo(_, _)
-      :bead(wait) => wait == 1
+      :bead(countdown) => countdown == 1
       :heard | :jarring => false
     }
   }

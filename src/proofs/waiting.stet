@@ -91,7 +91,7 @@ proof fn flight_lasts(cave: Cave, mouth: Square, from: Square, way: Direction, b
 spec fn rests_for(cave: Cave, mouth: Square, place: Place, beats: Int) -> Bool {
   match place {
     :echo(square, way) => flies_for(cave, mouth, square, way, beats)
-    :bead(wait) => beats < wait
+    :bead(countdown) => beats < countdown
     :heard | :jarring => true
   }
 }
