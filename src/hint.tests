@@ -1,22 +1,9 @@
 import random
+import ./players { follow_play_line, letters_with_waits, stray }
 import ./puzzle { Puzzle }
 import ./rules { Move }
 
-// Follows the cave's solution for a while, and then strays from it at random.
-pub fn stray(seed: Int, luck: u64) -> Story {
-  var rng = random.new(luck)
-  level = puzzle.from_seed(seed)
-  opening = level.solution[..rng.below(level.solution.size + 1)]
-  var game = level.start, letters = ""
-  for move in opening + List.filled_by(rng.below(12), _ => Move.all[rng.below(Move.all.size)]) {
-    game = game.after(level.cave, move) else continue
-    letters.push_char(move.letter)
-  }
-
-  story.replay(level, letters)
-}
-
-// Goes by the ticket's words, and solves the game afresh after every beat.
+// Goes by what README.md says of a hint's lines, and solves the game afresh after every beat.
 fn plain_lines(played: Story, show: Int) -> List<Text> {
   level = played.puzzle
   games = [level.start] + played.beats.map(beat => beat.game)
@@ -101,9 +88,7 @@ fn expect_promise_kept(start: Story, luck: u64) {
     // What it said would come next stays so, until it has happened.
     if first.next is some(next) and hint.kept < next.beat { expect hint.next == next }
 
-    lines = hint.lines()
-    moves = lines[lines.size - 1].strip_prefix("Play: '") else panic("no Play line")
-    game = story.replay(game.puzzle, moves.trim_suffix("'"))
+    game = follow_play_line(game.puzzle, hint.lines()) else panic("no Play line")
     expect game.beats.size == min(hint.kept + show, promised)
   }
 
@@ -121,5 +106,5 @@ test "playing each Play line wins in just the beats that the first hint said" (
 test "a hint keeps its word in a game with waits" (seed: u8, luck: u64) {
   set_time_limit(120s)
   level = puzzle.from_seed(seed)
-  expect_promise_kept(story.replay(level, story.letters_with_waits(level, luck)), luck)
+  expect_promise_kept(story.replay(level, letters_with_waits(level, luck)), luck)
 }

@@ -5,7 +5,7 @@ import ./cave { Direction, Square }
 import ./eel { Eel }
 import ./puzzle
 import ./rules { Mood, Move }
-import ./sketches { at, cave_in, game_in, moves_in, played, random_game }
+import ./sketches { at, cave_in, each_eel, game_in, moves_in, played, random_game }
 import ./svg { Element, Frame, Spot }
 
 // Where a panel's cave is on the page.
@@ -360,16 +360,9 @@ fn expect_drawn_truly(edit rng: Rng, room: Cave, game: Game) {
 }
 
 test "an eel of any shape is drawn truly, from swallowing three notes to humming them out" {
-  turns = [each(Direction.all), each(Direction.all), each(Direction.all)]
-  var body = [at(3, 2 - turns[0].dy); 4], rng = random.new(0)
-  for index, turn in turns {
-    body[index + 1] = body[index].toward(turn) else panic("off the grid")
-  }
-
-  swimmer = eel.lying_on(body) else return
-
+  swimmer = each_eel() else return
   room = cave_in("T......\n.......\n.......\n.......\n.......")
-  var game = Game.new(swimmer, [(body[0], Direction.up); 3])
+  var game = Game.new(swimmer, [(swimmer.body[0], Direction.up); 3]), rng = random.new(0)
   for _ in 0..12 {
     expect_drawn_truly(edit rng, room, game)
     game = game.after(room, :still) else return

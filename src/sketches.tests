@@ -30,6 +30,21 @@ pub fn eel_in(sketch: Str) -> Eel {
   eel.lying_on(body) else panic("the eel is in pieces")
 }
 
+// Has the test run once for each way of taking three steps from the mouth, which gives an eel of
+// every shape. Returns none for the steps that double back.
+pub fn each_eel() -> Eel? {
+  steps = [each(Direction.all), each(Direction.all), each(Direction.all)]
+
+  // An upright eel wouldn't fit if its mouth were in the middle row, so the neck goes there.
+  middle_row = cave.height / 2
+  var body = [at(cave.width / 2, middle_row - steps[0].dy); eel.length]
+  for index, step in steps {
+    body[index + 1] = body[index].toward(step) else panic("off the grid")
+  }
+
+  eel.lying_on(body)
+}
+
 // Echoes 1, 2 and 3 start out in these directions.
 pub fn game_in(sketch: Str, directions: [Direction; 3]) -> Game {
   [one, two, three] = directions

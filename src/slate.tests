@@ -1,4 +1,5 @@
 import ./cave { Square }
+import ./players { follow_play_line, stray }
 import ./puzzle
 import ./rules { Game, Place }
 import ./solver
@@ -168,7 +169,7 @@ test "a heading that says how soon a win can come is true of where it counts fro
   luck: u64,
 ) {
   set_time_limit(120s)
-  game = hint.stray(seed, luck)
+  game = stray(seed, luck)
   page = svg.parse(file_of(seed, game))
   expect_laid_out(page, game.beats.size + 1)
 
@@ -213,8 +214,7 @@ fn square_named(played: Story, kept: Size, lines: [Text]) -> Square? {
 fn expect_hint_drawn(seed: Int, played: Story, show: Size) {
   advice = Hint(played, show)
   (level, kept, lines) = (played.puzzle, advice.kept, advice.lines())
-  moves = lines[lines.size - 1].strip_prefix("Play: '") else ""
-  onward = story.replay(level, moves.trim_suffix("'"))
+  onward = follow_play_line(level, lines) else Story(level)
   page = page_of(seed, advice)
   expect_laid_out(page, 1 + played.beats.size + min(show, advice.to_go))
 
@@ -249,7 +249,7 @@ test "a hint's slate has each beat that was played, and then just those asked fo
   show: u8,
 ) {
   set_time_limit(120s)
-  expect_hint_drawn(seed, hint.stray(seed, luck), show % 5)
+  expect_hint_drawn(seed, stray(seed, luck), show % 5)
 }
 
 test "a hint's slate is right for lost, won and unplayed games" {

@@ -1,6 +1,6 @@
 // Tries each way that notes can crowd an echo, since `middles` panics if it finds no room for one.
 // An echo can only get in the way of notes on its own square and the eight around it.
-import ./sketches { at }
+import ./sketches { at, each_eel }
 
 fn echoes_around(square: Square) -> List<Place> {
   var echoes = List<Place>()
@@ -41,16 +41,10 @@ test "there's room for any three echoes" {
 
 test "there's room for echoes beside the beads in an eel of any shape" {
   set_time_limit(120s)
-  turns = [each(Direction.all), each(Direction.all), each(Direction.all)]
-  var body = [at(3, 2 - turns[0].dy); 4]
-  for index, turn in turns {
-    body[index + 1] = body[index].toward(turn) else panic("off the grid")
-  }
-
-  swimmer = eel.lying_on(body) else return
+  swimmer = each_eel() else return
   for countdown in 1..=rules.passage_beats {
     bead = Place.bead(u8(countdown))
-    echoes = echoes_around(body[(rules.passage_beats - countdown) / 2])
+    echoes = echoes_around(swimmer.body[(rules.passage_beats - countdown) / 2])
     for echo in echoes {
       for other in echoes { expect_room(swimmer, [bead, echo, other]) }
       for other_countdown in 1..=rules.passage_beats + 1 {

@@ -67,7 +67,7 @@ pub fn replay(take puzzle: Puzzle, letters: Str) -> Story {
     every beat in result.beats { beat.hand == :player }
   }
 
-  var story = Story { puzzle }, number = 0
+  var story = Story(puzzle), number = 0
   for letter in letters.chars {
     if letter.is_space() { continue }
     number += 1
@@ -90,6 +90,8 @@ fn step_for(letter: Char) -> Step {
   :beat(Move.all.first_where(move => move.letter == small) else fail BadMove.unknown(letter))
 }
 
+pub fn Story.new(take puzzle: Puzzle) -> Story { Story { puzzle } }
+
 fn game_after(puzzle: Puzzle, beats: [Beat], count: Int) -> Game {
   if count == 0 { puzzle.start } else { beats[count - 1].game }
 }
@@ -101,7 +103,7 @@ pub fn Story.latest(self) -> Game { game_after(@puzzle, @beats, @beats.size) }
 
 pub fn Story.player_beats(self) -> Size { @beats.count(beat => beat.hand == :player) }
 
-fn Story.play(edit self, hand: Hand, move: Move) {
+pub fn Story.play(edit self, hand: Hand, move: Move) {
   game = @latest().play(@puzzle.cave, move)
   @beats.push(Beat { hand, move, game })
 }

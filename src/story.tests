@@ -1,17 +1,7 @@
-import random
-
-// Plays each move that's allowed, and leaves out the rest.
-fn wander(seed: Int, moves: [Move]) -> Story {
-  var story = Story { puzzle: puzzle.from_seed(seed) }
-  for move in moves {
-    if story.latest().after(story.puzzle.cave, move) is not none { story.play(:player, move) }
-  }
-
-  story
-}
+import ./players { letters_with_waits, wander }
 
 test "moves read back as they were written" (seed: u8, moves: List<Move>) {
-  story = wander(seed, moves)
+  story = wander(puzzle.from_seed(seed), moves)
   expect replay(story.puzzle, letters_of(story.beats)).beats == story.beats
 }
 
@@ -20,7 +10,7 @@ test "the solver finishes a game, or else says just how far back to go" (
   moves: List<Move>,
 ) {
   set_time_limit(120s)
-  before = wander(seed, moves)
+  before = wander(puzzle.from_seed(seed), moves)
   var story = copy before
   if story.finish() {
     expect story.latest().mood() == :asleep and story.beats.size >= story.puzzle.solution.size
@@ -37,18 +27,6 @@ test "the solver finishes a game, or else says just how far back to go" (
 }
 
 expect letters_of(replay(puzzle.from_seed(1), " D r\n.").beats) == "dr."
-
-// Types letters at random, about half of them w, and leaves out those that are refused.
-pub fn letters_with_waits(level: Puzzle, luck: u64) -> Text {
-  var rng = random.new(luck), typed = ""
-  for _ in 0..rng.below(30) {
-    longer = "{typed}{Char("wwww.udlr"[rng.below(9)])}"
-    _ = replay(level, longer) catch _ { continue }
-    typed = longer
-  }
-
-  typed
-}
 
 test "any number of beats are written as they were typed, and read back" (seed: u8, luck: u64) {
   level = puzzle.from_seed(seed)
