@@ -1,19 +1,20 @@
 #!/bin/sh
 # Asks the built program, $PROGRAM, for hints. It runs in an empty folder.
 set -eu
+. "$(dirname "$0")/helpers.sh"
 
 # This is the longest game that fits in one argument on Linux. A hint keeps it all.
-moves=dr$(head -c 131069 /dev/zero | tr '\0' .)
+moves=dr$(repeat . 131069)
 "$PROGRAM" hint 1 "$moves" --show 99 > said
 ending=$(sed -n "s/^Play: 'dr[.]* \(.*\)'$/\1/p" said)
 grep -q "Beats to go: ${#ending}\." said
 
 # This is the longest that's drawn. Its slate has one more panel for each move that's shown.
-moves=dr$(head -c 998 /dev/zero | tr '\0' .)
-[ "$("$PROGRAM" hint 1 "$moves" --show 2 -o /dev/stdout | grep -c "^<g class='panel'")" = 1003 ]
+moves=dr$(repeat . 998)
+[ "$("$PROGRAM" hint 1 "$moves" --show 2 -o /dev/stdout | count_panels)" = 1003 ]
 
 # This game is nearly as long, and is only lost on its last beat.
-kept=dr$(head -c 131040 /dev/zero | tr '\0' .)..ul.dr.u...
+kept=dr$(repeat . 131040)..ul.dr.u...
 "$PROGRAM" hint 1 "${kept}l" > said
 [ "$(head -n 1 said)" = "Lost on beat 131055. Go back to '$kept'." ]
 

@@ -1,8 +1,7 @@
 #!/bin/sh
 # Plays the built program, $PROGRAM, as a player would. It runs in an empty folder.
 set -eu
-
-panels() { grep -c "^<g class='panel'" "$@"; }
+. "$(dirname "$0")/helpers.sh"
 
 # The solver's ending wins when a player types it in, and each slate is well-formed XML.
 for seed in 0 1 2 3 4 5 -9223372036854775808 9223372036854775807; do
@@ -10,7 +9,7 @@ for seed in 0 1 2 3 4 5 -9223372036854775808 9223372036854775807; do
   ending=$(sed -n "s/^The solver's ending: //p" said)
   "$PROGRAM" play "$seed" "$ending" > played.svg 2> said
   grep -q "asleep after ${#ending} beats, the fewest possible" said
-  [ "$(panels played.svg)" = $((${#ending} + 1)) ]
+  [ "$(count_panels played.svg)" = $((${#ending} + 1)) ]
   python3 -c 'import sys, xml.dom.minidom as x; [x.parse(f) for f in sys.argv[1:]]' solved.svg played.svg
 done
 
@@ -20,13 +19,13 @@ done
 cmp first.svg second.svg
 
 # This is the longest game that's drawn.
-moves=dr$(head -c 998 /dev/zero | tr '\0' .)
-[ "$("$PROGRAM" play 1 "$moves" 2> /dev/null | panels)" = 1001 ]
-count=$("$PROGRAM" solve 1 "$moves" 2> said | panels)
+moves=dr$(repeat . 998)
+[ "$("$PROGRAM" play 1 "$moves" 2> /dev/null | count_panels)" = 1001 ]
+count=$("$PROGRAM" solve 1 "$moves" 2> said | count_panels)
 tr -d , < said | grep -q "asleep after $((count - 1)) beats"
 
 # This is the longest that fits in one argument on Linux. It leaves no file, not even a hidden one.
-moves=l$(head -c 131070 /dev/zero | tr '\0' w)
+moves=l$(repeat w 131070)
 mkdir empty
 for command in play solve hint; do
   code=0

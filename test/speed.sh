@@ -2,6 +2,7 @@
 # Gives the built program, $PROGRAM, short games with long endings, and ten seconds for each. It
 # runs in an empty folder.
 set -eu
+. "$(dirname "$0")/helpers.sh"
 
 quickly() { timeout 10 "$PROGRAM" "$@"; }
 
@@ -45,6 +46,6 @@ expect_ending 2883 dr.ruldldrd.luru.lu.rrr...r \
   ......r.............ddlddlururuu..lldlul.ld.rurrrrddldldruuruulld
 
 # This game has a long ending after each of 130,000 beats, and is only lost near its end.
-moves=ldll.u.llddddr.u..lu.$(head -c 130000 /dev/zero | tr '\0' .)u.urrdrrrddluru.lur
+moves=ldll.u.llddddr.u..lu.$(repeat . 130000)u.urrdrrrddluru.lur
 quickly hint 2943 "$moves" > said
 grep -q "^Lost on beat 130040\. " said

@@ -1,13 +1,12 @@
 #!/bin/sh
 # Waits in the built program, $PROGRAM. It runs in an empty folder.
 set -eu
-
-repeat() { head -c "$2" /dev/zero | tr '\0' "$1"; }
+. "$(dirname "$0")/helpers.sh"
 
 # After one glide left in cave 38, the eel can swallow and hum the same note forever. Those waits
 # draw the same slate as periods do.
 "$PROGRAM" play 38 "l$(repeat w 133)" -o waited.svg 2> /dev/null
-panels=$(grep -c "^<g class='panel'" waited.svg)
+panels=$(count_panels waited.svg)
 [ "$panels" -gt 990 ]
 "$PROGRAM" play 38 "l$(repeat . $((panels - 2)))" -o counted.svg 2> /dev/null
 cmp waited.svg counted.svg
