@@ -3,6 +3,7 @@ part proofs/hint
 
 import ./cave { Cave }
 import ./cue { Cue }
+import ./notation
 import ./rules { Game }
 import ./solver
 import ./story { Beat, Story }
@@ -100,13 +101,13 @@ fn first_off_course(played: Story, kept: Size) -> Size? {
 
 pub fn Hint.lines(self) -> List<Text> {
   var lines = List<Text>()
-  kept_moves = @played.letters_up_to(@kept)
+  kept_moves = notation.letters_up_to(@played, @kept)
   if @loss("'{kept_moves}'") is some(line) { lines.push(line) }
   lines.push(@course())
   lines.push(@next_step())
   if not @shown.is_empty() {
     gap = if @kept == 0 { "" } else { " " }
-    lines.push("Play: '{kept_moves}{gap}{story.letters_of(@shown)}'")
+    lines.push("Play: '{kept_moves}{gap}{notation.letters_of(@shown)}'")
   }
 
   lines

@@ -8,7 +8,7 @@ fn plain_lines(played: Story, show: Int) -> List<Text> {
   level = played.puzzle
   games = [level.start] + played.beats.map(beat => beat.game)
   endings = games.map(game => solver.shortest_ending(level.cave, game))
-  var lines = List<Text>(), moves = story.letters_of(played.beats)
+  var lines = List<Text>(), moves = notation.letters_of(played.beats)
   if endings.find(none) is some(lost) {
     moves.truncate(lost - 1)
     advice = if lost == 1 { "Start again." } else { "Go back to '{moves}'." }
@@ -106,5 +106,5 @@ test "playing each Play line wins in just the beats that the first hint said" (
 test "a hint keeps its word in a game with waits" (seed: u8, luck: u64) {
   set_time_limit(120s)
   level = puzzle.from_seed(seed)
-  expect_promise_kept(story.replay(level, letters_with_waits(level, luck)), luck)
+  expect_promise_kept(notation.replay(level, letters_with_waits(level, luck)), luck)
 }

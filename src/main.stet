@@ -2,6 +2,7 @@ import cli
 import io
 import system
 import ./hint { Hint }
+import ./notation
 import ./puzzle
 import ./slate
 import ./story { Story }
@@ -46,14 +47,14 @@ Output is cli.Cli { out as "-o --out" }
 type Failure = bad_move(Text) | no_ending(Text) | too_long(Text) | write_failed(Text)
 
 fn story_of(seed: Int, moves: Text?) -> Story {
-  story.replay(puzzle.from_seed(seed), moves else "") catch bad {
+  notation.replay(puzzle.from_seed(seed), moves else "") catch bad {
     fail Failure.bad_move(bad.message())
   }
 }
 
 fn finish(edit game: Story) {
   if not game.finish() {
-    kept = game.letters_up_to(game.beats_worth_keeping())
+    kept = notation.letters_up_to(game, game.beats_worth_keeping())
     advice = if kept.is_empty() { "start again" } else { "go back to '{kept}'" }
     fail Failure.no_ending("no ending can follow these moves, so {advice}")
   }
@@ -81,7 +82,7 @@ fn draw(seed: Int, game: Story, output: Output) {
   check_drawable(game)
   ending = game.beats[game.player_beats()..]
   if not ending.is_empty() {
-    io.print_error("The solver's ending: {story.letters_of(ending)}")
+    io.print_error("The solver's ending: {notation.letters_of(ending)}")
   }
 
   verdict = game.verdict()

@@ -1,5 +1,6 @@
 // Helpers that play a game in a seed's cave, as different players might.
 import random
+import ./notation
 import ./puzzle { Puzzle }
 import ./rules { Move }
 import ./story { Story }
@@ -27,7 +28,7 @@ pub fn letters_with_waits(level: Puzzle, luck: u64) -> Text {
   var rng = random.new(luck), typed = ""
   for _ in 0..rng.below(30) {
     longer = "{typed}{Char("wwww.udlr"[rng.below(9)])}"
-    _ = story.replay(level, longer) catch _ { continue }
+    _ = notation.replay(level, longer) catch _ { continue }
     typed = longer
   }
 
@@ -37,5 +38,5 @@ pub fn letters_with_waits(level: Puzzle, luck: u64) -> Text {
 // Passes the moves in a hint's Play line back, as a new game. Returns none if there's no such line.
 pub fn follow_play_line(level: Puzzle, lines: [Text]) -> Story? {
   moves = try lines[lines.size - 1].strip_prefix("Play: '")
-  story.replay(level, moves.trim_suffix("'"))
+  notation.replay(level, moves.trim_suffix("'"))
 }

@@ -1,4 +1,5 @@
 import ./cave { Square }
+import ./notation
 import ./players { follow_play_line, stray }
 import ./puzzle
 import ./rules { Game, Place }
@@ -71,7 +72,7 @@ test "each beat has a panel that shows every note, and the solver's are yellow" 
   set_time_limit(120s)
   cave = puzzle.from_seed(seed)
   opening = cave.solution[..Int(played) % cave.solution.size]
-  var game = story.replay(cave, opening.map(move => "{move.letter}").join(""))
+  var game = notation.replay(cave, opening.map(move => "{move.letter}").join(""))
   expect game.finish()
 
   panels = panels_of(seed, game)
@@ -88,7 +89,7 @@ test "each beat has a panel that shows every note, and the solver's are yellow" 
 }
 
 test "a lost game ends with a startled turtle" {
-  game = story.replay(puzzle.from_seed(1), "....")
+  game = notation.replay(puzzle.from_seed(1), "....")
   last = panels_of(1, game)[4]
   expect last.contains("turtle startled")
   expect_notes(last, game.latest())
@@ -97,7 +98,7 @@ test "a lost game ends with a startled turtle" {
 test "a bead creeps from the mouth to the tail at half a square a beat" {
   // This eel lies along y = 60. Its tail's square is centered on x = 20, and a beat later on x
   // = 60.
-  game = story.replay(puzzle.from_seed(3), "ld..rrrr")
+  game = notation.replay(puzzle.from_seed(3), "ld..rrrr")
   panels = panels_of(3, game)
   expect panels[7].contains("bead' transform='translate(30.0 60.0)'")
   expect panels[8].contains("bead' transform='translate(50.0 60.0)'")
@@ -124,7 +125,7 @@ fn is_chalked(element: Element) -> Bool { element.get("filter") == "url(#chalk)"
 test "the heading and the panels are in reading order, apart, and all on the slate" {
   // The layout changes at 2, 5 and 10 panels.
   beats = each(0..18)
-  game = story.replay(puzzle.from_seed(1), ("dr" + ".".repeat(16))[..beats])
+  game = notation.replay(puzzle.from_seed(1), ("dr" + ".".repeat(16))[..beats])
   expect_laid_out(svg.parse(file_of(Int.min_value(), game)), beats + 1)
 }
 
@@ -147,7 +148,7 @@ fn expect_laid_out(page: Element, panel_count: Int) {
 }
 
 test "the player's eel and walls are in white chalk, and the solver's in yellow" {
-  var game = story.replay(puzzle.from_seed(3), "ld")
+  var game = notation.replay(puzzle.from_seed(3), "ld")
   expect game.finish()
   for beat, drawing in panels_in(svg.parse(file_of(3, game))) {
     swimmer = drawing.only(each => each.get("class") == "eel")
@@ -159,7 +160,7 @@ test "the player's eel and walls are in white chalk, and the solver's in yellow"
 }
 
 test "the heading names the cave, and says how the game stands" {
-  game = story.replay(puzzle.from_seed(-1), "..")
+  game = notation.replay(puzzle.from_seed(-1), "..")
   lines = svg.parse(file_of(-1, game)).select(is_chalked)[0].children
   expect lines[1].get("aria-label") == "cave -1" and lines[2].get("aria-label") == game.verdict()
 }
@@ -191,7 +192,7 @@ fn caption_of(drawing: Element) -> Element {
 }
 
 test "a turtle in the top left corner snores below the caption" {
-  var game = story.replay(puzzle.from_seed(2), "")
+  var game = notation.replay(puzzle.from_seed(2), "")
   expect game.finish()
   last = panels_in(svg.parse(file_of(2, game)))[17]
   snore = panel.snore_in(last) else panic("no snore")
@@ -205,7 +206,7 @@ fn square_named(played: Story, kept: Size, lines: [Text]) -> Square? {
   line = try lines.first_where(each => each.contains(" note "))
   words = line.trim_suffix(".").words().list()
   beat = words[words.size - 1].to_int() else panic("no beat")
-  var game = story.replay(played.puzzle, story.letters_of(played.beats[..kept]))
+  var game = notation.replay(played.puzzle, notation.letters_of(played.beats[..kept]))
   expect game.finish()
   game.position(beat).eel.body[if words[1] == "swallow" { 0 } else { 3 }]
 }
@@ -263,7 +264,7 @@ test "a hint's slate is right for lost, won and unplayed games" {
     (5, ""),
     (5, "rdl.uu........."),
   )
-  expect_hint_drawn(seed, story.replay(puzzle.from_seed(seed), moves), each(0, 2, 99))
+  expect_hint_drawn(seed, notation.replay(puzzle.from_seed(seed), moves), each(0, 2, 99))
 }
 
 test "the heading of a hint's slate says how the game stands" {
@@ -274,16 +275,16 @@ test "the heading of a hint's slate says how the game stands" {
     (21, ".", "Lost on beat 1. Start again. On course. Beats to go: 18."),
     (5, "rdl.uu.........", "The turtle is asleep after 15 beats. It can be done in 14."),
   )
-  page = page_of(seed, Hint(story.replay(puzzle.from_seed(seed), moves), 99))
+  page = page_of(seed, Hint(notation.replay(puzzle.from_seed(seed), moves), 99))
   expect page.select(is_chalked)[0].children[2].get("aria-label") == verdict
 }
 
 test "the heading of a long game fits on the slate" {
   verdict = each(
     "Lost on beat 100000. Go back to beat 100000. Off course since beat 20. Beats to go: 40. Beats wasted: 100000.",
-    story.replay(puzzle.from_seed(1), "dr{".".repeat(998)}").verdict(),
+    notation.replay(puzzle.from_seed(1), "dr{".".repeat(998)}").verdict(),
   )
   var file = List<u8>()
-  draw(1, story.replay(puzzle.from_seed(1), ""), verdict, piece => file.extend(piece))
+  draw(1, notation.replay(puzzle.from_seed(1), ""), verdict, piece => file.extend(piece))
   expect_laid_out(svg.parse(file.utf8() else panic("not UTF-8")), 1)
 }

@@ -2,7 +2,6 @@
 part proofs/story
 
 import ./cave { Cave }
-import ./eel { Obstacle }
 import ./puzzle { Puzzle }
 import ./rules { Game, GameOver, Move }
 import ./solver
@@ -14,13 +13,13 @@ pub type Hand = player | solver
 pub data Beat { hand: Hand, move: Move, game: Game }
 
 // A `w` that the player typed, which stands for the beats at indexes `start..end`.
-data Wait { start: Size, end: Size }
+pub data Wait { start: Size, end: Size }
 
 // The waits only affect how the moves are written, so they're kept apart from the beats.
 pub type Story {
   pub readonly puzzle: Puzzle,
   pub readonly beats: List<Beat> = [],
-  waits: List<Wait> = [],
+  pub readonly waits: List<Wait> = [],
 }
   // Whoever chose it, each beat follows from the one before by the rules.
   claim every at, beat in @beats {
@@ -32,63 +31,7 @@ pub type Story {
 // What the player asks for with one letter.
 pub type Step = beat(Move) | wait
 
-fn Step.name(self) -> Str {
-  match self {
-    :beat(move) => move.name
-    :wait => "wait"
-  }
-}
-
-data NothingHappens {}
-
-const wait_letter = 'w'
-
-// A move's number counts the letters that were typed, so a wait is one move, however long it is.
-pub type BadMove =
-  | unknown(Char)
-  | blocked(number: Int, Step, Obstacle)
-  | endless(number: Int)
-  | too_late(number: Int)
-
-pub fn BadMove.message(self) -> Text {
-  match self {
-    :unknown(letter) =>
-      "'{letter}' isn't a move: use u, d, l and r to glide, . to lie still, and w to wait"
-    :blocked(number, step, obstacle) => "move {number} ({step.name()}) runs into {obstacle.phrase}"
-    :endless(number) => "move {number} (wait) has no end, since nothing would happen"
-    :too_late(number) => "the game is over before move {number}"
-  }
-}
-
-// Plays moves as a player writes them, such as "rr.U dw". Spaces and case don't matter.
-pub fn replay(take puzzle: Puzzle, letters: Str) -> Story {
-  claim if succeeds { result.puzzle == old puzzle }
-  claim if succeeds {
-    every beat in result.beats { beat.hand == :player }
-  }
-
-  var story = Story(puzzle), number = 0
-  for letter in letters.chars {
-    if letter.is_space() { continue }
-    number += 1
-    step = step_for(letter)
-    story.play_step(step) catch refusal {
-      match refusal {
-        Obstacle(obstacle) => fail BadMove.blocked(number, step, obstacle)
-        NothingHappens(_) => fail BadMove.endless(number)
-        GameOver(_) => fail BadMove.too_late(number)
-      }
-    }
-  }
-
-  story
-}
-
-fn step_for(letter: Char) -> Step {
-  small = letter.lower_ascii()
-  if small == wait_letter { return :wait }
-  :beat(Move.all.first_where(move => move.letter == small) else fail BadMove.unknown(letter))
-}
+pub data NothingHappens {}
 
 pub fn Story.new(take puzzle: Puzzle) -> Story { Story { puzzle } }
 
@@ -108,7 +51,7 @@ pub fn Story.play(edit self, hand: Hand, move: Move) {
   @beats.push(Beat { hand, move, game })
 }
 
-fn Story.play_step(edit self, step: Step) {
+pub fn Story.play_step(edit self, step: Step) {
   match step {
     :beat(move) => @play(:player, move)
     :wait => @wait()
@@ -234,22 +177,6 @@ fn can_be_won(cave: Cave, game: Game) -> Bool {
   claim result == any moves: List<Move> { game.is_won_by(cave, moves) }
 
   solver.shortest_ending(cave, game) is not none
-}
-
-// Writes moves in the way that `replay` reads them, with a letter for each beat.
-pub fn letters_of(beats: [Beat]) -> Text { beats.map(beat => "{beat.move.letter}").join("") }
-
-// Writes the first `count` beats as the player typed them. A wait that's cut short is written as
-// periods, since a `w` would play the rest of it too.
-pub fn Story.letters_up_to(self, count: Size) -> Text {
-  var letters = "", written = 0
-  for wait in @waits {
-    if wait.end > count { break }
-    letters.add("{letters_of(@beats[written..wait.start])}{wait_letter}")
-    written = wait.end
-  }
-
-  letters + letters_of(@beats[written..count])
 }
 
 // Says how the game stands, in a sentence or two. For an unfinished game, that takes a search.
