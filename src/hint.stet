@@ -3,10 +3,12 @@ part proofs/hint
 
 import ./cave { Cave }
 import ./cue { Cue }
+import ./endgame
 import ./notation
 import ./rules { Game }
 import ./solver
 import ./story { Beat, Story }
+import ./verdict { verdict_of }
 
 // It holds no more of the solver's ending than was asked for, so nothing that's made from it can
 // give the rest away.
@@ -39,10 +41,12 @@ pub fn Hint.new(take played: Story, most_shown: Size) -> Hint {
   claim result.shown.size == min(most_shown, result.to_go)
 
   var solved = copy played, kept = played.beats.size
-  if not solved.finish() {
-    kept = played.beats_worth_keeping()
+  if not endgame.finish(edit solved) {
+    kept = endgame.beats_worth_keeping(played)
     solved.go_back_to(kept)
-    if not solved.finish() { panic("the game can be won after the moves that are kept") }
+    if not endgame.finish(edit solved) {
+      panic("the game can be won after the moves that are kept")
+    }
   }
 
   proof ending_counts_down(solved, kept)
@@ -116,7 +120,7 @@ pub fn Hint.lines(self) -> List<Text> {
 // Says how the game stands. It has no moves in it, so it fits on a slate however long the game is.
 pub fn Hint.verdict(self) -> Text {
   if @loss("beat {@kept}") is some(loss) { return "{loss} {@course()}" }
-  if @to_go == 0 { @played.verdict() } else { @course() }
+  if @to_go == 0 { verdict_of(@played) } else { @course() }
 }
 
 // Returns none unless the game is lost. `place` is what to call the last kept position.

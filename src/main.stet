@@ -1,11 +1,13 @@
 import cli
 import io
 import system
+import ./endgame
 import ./hint { Hint }
 import ./notation
 import ./puzzle
 import ./slate
 import ./story { Story }
+import ./verdict { verdict_of }
 
 // The Eel's Lullaby. Swallow the echoes and hum them out, so that the turtle hears 1, 2 and then 3.
 // MOVES has a letter for each beat: u, d, l or r to glide, or a period to lie still.
@@ -53,8 +55,8 @@ fn story_of(seed: Int, moves: Text?) -> Story {
 }
 
 fn finish(edit game: Story) {
-  if not game.finish() {
-    kept = notation.letters_up_to(game, game.beats_worth_keeping())
+  if not endgame.finish(edit game) {
+    kept = notation.letters_up_to(game, endgame.beats_worth_keeping(game))
     advice = if kept.is_empty() { "start again" } else { "go back to '{kept}'" }
     fail Failure.no_ending("no ending can follow these moves, so {advice}")
   }
@@ -85,7 +87,7 @@ fn draw(seed: Int, game: Story, output: Output) {
     io.print_error("The solver's ending: {notation.letters_of(ending)}")
   }
 
-  verdict = game.verdict()
+  verdict = verdict_of(game)
   write_slate(output.out?.path(), add => slate.draw(seed, game, verdict, add))
   io.print_error(verdict)
 }

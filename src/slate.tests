@@ -1,14 +1,16 @@
 import ./cave { Square }
+import ./endgame
 import ./notation
 import ./players { follow_play_line, stray }
 import ./puzzle
 import ./rules { Game, Place }
 import ./solver
 import ./svg { Element }
+import ./verdict { verdict_of }
 
 fn file_of(seed: Int, story: Story) -> Text {
   var file = List<u8>()
-  draw(seed, story, story.verdict(), piece => file.extend(piece))
+  draw(seed, story, verdict_of(story), piece => file.extend(piece))
   file.into_text() else panic("not UTF-8")
 }
 
@@ -73,7 +75,7 @@ test "each beat has a panel that shows every note, and the solver's are yellow" 
   cave = puzzle.from_seed(seed)
   opening = cave.solution[..Int(played) % cave.solution.size]
   var game = notation.replay(cave, opening.map(move => "{move.letter}").join(""))
-  expect game.finish()
+  expect endgame.finish(edit game)
 
   panels = panels_of(seed, game)
   expect panels.size == game.beats.size + 1
@@ -149,7 +151,7 @@ fn expect_laid_out(page: Element, panel_count: Int) {
 
 test "the player's eel and walls are in white chalk, and the solver's in yellow" {
   var game = notation.replay(puzzle.from_seed(3), "ld")
-  expect game.finish()
+  expect endgame.finish(edit game)
   for beat, drawing in panels_in(svg.parse(file_of(3, game))) {
     swimmer = drawing.only(each => each.get("class") == "eel")
     for figure in [swimmer, panel.walls_in(drawing).children[0]] {
@@ -162,7 +164,7 @@ test "the player's eel and walls are in white chalk, and the solver's in yellow"
 test "the heading names the cave, and says how the game stands" {
   game = notation.replay(puzzle.from_seed(-1), "..")
   lines = svg.parse(file_of(-1, game)).select(is_chalked)[0].children
-  expect lines[1].get("aria-label") == "cave -1" and lines[2].get("aria-label") == game.verdict()
+  expect lines[1].get("aria-label") == "cave -1" and lines[2].get("aria-label") == verdict_of(game)
 }
 
 test "a heading that says how soon a win can come is true of where it counts from" (
@@ -193,7 +195,7 @@ fn caption_of(drawing: Element) -> Element {
 
 test "a turtle in the top left corner snores below the caption" {
   var game = notation.replay(puzzle.from_seed(2), "")
-  expect game.finish()
+  expect endgame.finish(edit game)
   last = panels_in(svg.parse(file_of(2, game)))[17]
   snore = panel.snore_in(last) else panic("no snore")
 
@@ -207,7 +209,7 @@ fn square_named(played: Story, kept: Size, lines: [Text]) -> Square? {
   words = line.trim_suffix(".").words().list()
   beat = words[words.size - 1].to_int() else panic("no beat")
   var game = notation.replay(played.puzzle, notation.letters_of(played.beats[..kept]))
-  expect game.finish()
+  expect endgame.finish(edit game)
   game.position(beat).eel.body[if words[1] == "swallow" { 0 } else { 3 }]
 }
 
@@ -282,7 +284,7 @@ test "the heading of a hint's slate says how the game stands" {
 test "the heading of a long game fits on the slate" {
   verdict = each(
     "Lost on beat 100000. Go back to beat 100000. Off course since beat 20. Beats to go: 40. Beats wasted: 100000.",
-    notation.replay(puzzle.from_seed(1), "dr{".".repeat(998)}").verdict(),
+    verdict_of(notation.replay(puzzle.from_seed(1), "dr{".".repeat(998)}")),
   )
   var file = List<u8>()
   draw(1, notation.replay(puzzle.from_seed(1), ""), verdict, piece => file.extend(piece))

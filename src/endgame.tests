@@ -1,5 +1,6 @@
 import ./notation { letters_of, replay }
 import ./players { wander }
+import ./puzzle
 
 test "the solver finishes a game, or else says just how far back to go" (
   seed: u8,
@@ -8,7 +9,7 @@ test "the solver finishes a game, or else says just how far back to go" (
   set_time_limit(120s)
   before = wander(puzzle.from_seed(seed), moves)
   var story = copy before
-  if story.finish() {
+  if finish(edit story) {
     expect story.latest().mood() == :asleep and story.beats.size >= story.puzzle.solution.size
     expect story.beats[..before.beats.size] == before.beats
     expect story.beats[before.beats.size..].all(beat => beat.hand == :solver)
@@ -16,8 +17,8 @@ test "the solver finishes a game, or else says just how far back to go" (
   }
 
   expect story.beats == before.beats
-  kept = story.beats_worth_keeping()
+  kept = beats_worth_keeping(story)
   var saved = replay(story.puzzle, letters_of(story.beats[..kept]))
   var doomed = replay(story.puzzle, letters_of(story.beats[..kept + 1]))
-  expect saved.finish() and not doomed.finish()
+  expect finish(edit saved) and not finish(edit doomed)
 }
