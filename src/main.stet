@@ -54,14 +54,6 @@ fn story_of(seed: Int, moves: Text?) -> Story {
   }
 }
 
-fn finish(edit game: Story) {
-  if not endgame.finish(edit game) {
-    kept = notation.letters_up_to(game, endgame.beats_worth_keeping(game))
-    advice = if kept.is_empty() { "start again" } else { "go back to '{kept}'" }
-    fail Failure.no_ending("no ending can follow these moves, so {advice}")
-  }
-}
-
 fn check_drawable(game: Story) {
   claim succeeds == (game.player_beats() <= 1000)
 
@@ -81,26 +73,53 @@ fn write_slate(out: Path?, fill: fn(fn([u8]) fails io.Error) fails io.Error) {
 }
 
 fn draw(seed: Int, game: Story, output: Output) {
-  check_drawable(game)
-  ending = game.beats[game.player_beats()..]
-  if not ending.is_empty() {
-    io.print_error("The solver's ending: {notation.letters_of(ending)}")
-  }
+  proved require game.player_beats() <= slate.most_beats
 
   verdict = verdict_of(game)
   write_slate(output.out?.path(), add => slate.draw(seed, game, verdict, add))
   io.print_error(verdict)
 }
 
-fn give_hint(seed: Int, game: Story, options: HintOptions) {
-  if options.out is not none { check_drawable(game) }
-  advice = Hint(game, options.show?.count else 0)
+fn play(seed: Int, game: Story, output: Output) {
+  check_drawable(game)
+  draw(seed, game, output)
+}
 
-  // The slate goes first, so that no lines are printed if it can't be written.
-  if options.out is some(file) {
-    write_slate(file.path(), add => slate.draw_hint(seed, advice, add))
+fn solve(seed: Int, take game: Story, output: Output) {
+  ending_start = game.beats.size
+  if not endgame.finish(edit game) { fail Failure.no_ending(way_back(game)) }
+
+  // A game with no ending is told how far to go back, however long it is. One that's too long to
+  // draw is refused before its ending is printed, so that the refusal is all that's said.
+  check_drawable(game)
+  ending = game.beats[ending_start..]
+  if not ending.is_empty() {
+    io.print_error("The solver's ending: {notation.letters_of(ending)}")
   }
 
+  draw(seed, game, output)
+}
+
+fn way_back(lost: Story) -> Text {
+  kept = notation.letters_up_to(lost, endgame.beats_worth_keeping(lost))
+  advice = if kept.is_empty() { "start again" } else { "go back to '{kept}'" }
+  "no ending can follow these moves, so {advice}"
+}
+
+fn give_hint(seed: Int, game: Story, options: HintOptions) {
+  most_shown = options.show?.count else 0
+  file = options.out else return print_hint(Hint(game, most_shown))
+
+  // A game that's too long to draw is refused before the hint's search, which may take seconds.
+  check_drawable(game)
+  advice = Hint(game, most_shown)
+
+  // The slate goes first, so that no lines are printed if it can't be written.
+  write_slate(file.path(), add => slate.draw_hint(seed, advice, add))
+  print_hint(advice)
+}
+
+fn print_hint(advice: Hint) {
   io.write_stdout(advice.lines().join("\n") + "\n") catch e {
     fail Failure.write_failed("couldn't print the hint: {e.text()}")
   }
@@ -108,12 +127,8 @@ fn give_hint(seed: Int, game: Story, options: HintOptions) {
 
 fn run(command: Command) {
   match command {
-    :play(seed, moves, output) => draw(seed, story_of(seed, moves), output)
-    :solve(seed, moves, output) => {
-      var game = story_of(seed, moves)
-      finish(edit game)
-      draw(seed, game, output)
-    }
+    :play(seed, moves, output) => play(seed, story_of(seed, moves), output)
+    :solve(seed, moves, output) => solve(seed, story_of(seed, moves), output)
     :hint(seed, moves, options) => give_hint(seed, story_of(seed, moves), options)
   }
 }
