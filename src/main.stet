@@ -58,8 +58,8 @@ fn check_drawable(game: Story) {
   claim succeeds == (game.player_beats() <= 1000)
 
   beats = game.player_beats()
-  if beats > slate.most_beats {
-    limit = slate.most_beats.with_commas()
+  if beats > slate.most_player_beats {
+    limit = slate.most_player_beats.with_commas()
     fail Failure.too_long(
       "a game of {beats.with_commas()} beats is too long to draw, since the limit is {limit}"
     )
@@ -73,7 +73,7 @@ fn write_slate(out: Path?, fill: fn(fn([u8]) fails io.Error) fails io.Error) {
 }
 
 fn draw(seed: Int, game: Story, output: Output) {
-  proved require game.player_beats() <= slate.most_beats
+  proved require game.player_beats() <= slate.most_player_beats
 
   verdict = verdict_of(game)
   write_slate(output.out?.path(), add => slate.draw(seed, game, verdict, add))

@@ -7,10 +7,10 @@ import ./eel { Eel }
 import ./rules { Game, Move, Place }
 import ./solver
 
-// A cave's shortest solution is long enough to need a plan, and short enough to take in at a
+// A cave's best solution is long enough to need a plan, and short enough to take in at a
 // glance.
-const fewest_beats = 14
-const most_beats = 19
+const shortest_solution = 14
+const longest_solution = 19
 
 // The turtle can hear along at least this many squares, so the eel has room to aim.
 const shortest_lane = 4
@@ -72,8 +72,8 @@ pub fn from_seed(seed: Int) -> Puzzle {
   loop {
     (room, lane) = draw_cave(edit rng) else continue
     start = draw_game(edit rng, room, lane) else continue
-    if solver.search(room, start, most_beats) is :found(solution)
-        and solution.size >= fewest_beats {
+    if solver.search(room, start, longest_solution) is :found(solution)
+        and solution.size >= shortest_solution {
       return Puzzle { cave: room, start, solution }
     }
   }

@@ -10,7 +10,7 @@ import ./rules
 import ./story { Beat, Story }
 
 // A slate has a panel for every beat, so a game in which the player took more than this gets none.
-pub const most_beats = 1000
+pub const most_player_beats = 1000
 
 const most_columns = 4
 const margin = 50
@@ -21,13 +21,13 @@ const heading_height = 190
 data Scene { number: Size, beat: Beat?, remarks: Remarks = Remarks {} }
 
 pub fn draw<E>(seed: Int, story: Story, verdict: Str, add: fn([u8]) fails E) {
-  proved require story.player_beats() <= most_beats
+  proved require story.player_beats() <= most_player_beats
 
   lay_out(seed, story.puzzle, verdict, scenes_of(story), add)
 }
 
 pub fn draw_hint<E>(seed: Int, hint: Hint, add: fn([u8]) fails E) {
-  proved require hint.played.player_beats() <= most_beats
+  proved require hint.played.player_beats() <= most_player_beats
 
   var scenes = scenes_of(hint.played)
   for edit scene in scenes[hint.kept + 1..] { scene.remarks.is_struck = true }

@@ -16,10 +16,12 @@ const slots = arrived + 1
 type Slot = Int where 0 <= it < slots
 
 // The beats that a pair needs with the eel in one position, by the earlier note's slot and then the
-// later one's. A pair that needs more than `most_beats`, or can't be heard at all, has that many.
-type Sheet = [Row; slots]
-type Row = [u8; slots]
-const most_beats: u8 = 255
+// later one's.
+type Sheet = [SheetLine; slots]
+type SheetLine = [u8; slots]
+
+// What a sheet has for a pair that needs this many beats or more, or can't be heard at all.
+const out_of_reach: u8 = 255
 
 pub type Timetable { pub readonly cave: Cave, sheets: Map<Eel, Sheet> }
   claim is_sound(@cave, @sheets)
@@ -78,7 +80,7 @@ fn jars(earlier: Int, later: Int, later_next: Int) -> Bool {
 // Searches breadth first from the pairs that have been heard, by undoing one beat at a time.
 fn work_backward(room: Cave, start: Eel) -> Map<Eel, Sheet> {
   var sheets = Map<Eel, Sheet>(), next_eels = List<List<Int>>()
-  blank = [[most_beats; slots]; slots]
+  blank = [[out_of_reach; slots]; slots]
   sheets[start] = blank
   while next_eels.size < sheets.size {
     onward = next_positions(room, sheets.key_at(next_eels.size))
@@ -89,14 +91,14 @@ fn work_backward(room: Cave, start: Eel) -> Map<Eel, Sheet> {
   previous_slots = sheets.keys().map(moved => inverse(next_slots(room, moved)))
   for _, edit sheet in sheets { sheet[arrived][arrived] = 0 }
   var frontier = List.filled_by(sheets.size, at => (at, arrived, arrived))
-  for beats in 1..most_beats {
+  for beats in 1..out_of_reach {
     for (moved, earlier_next, later_next) in replace(edit frontier, []) {
       for earlier in previous_slots[moved][earlier_next] {
         for later in previous_slots[moved][later_next] {
           if jars(earlier, later, later_next) { continue }
           for at in previous_eels[moved] {
             edit needed = sheets.value_at(at)[earlier][later]
-            if needed == most_beats {
+            if needed == out_of_reach {
               needed = beats
               frontier.push((at, earlier, later))
             }
@@ -132,14 +134,21 @@ fn is_sound(room: Cave, sheets: Map<Eel, Sheet>) -> Bool {
 
 fn falls_slowly(sheet: Sheet, next_sheet: Sheet, onward: [List<Int>]) -> Bool {
   every earlier in 0..slots {
-    onward[earlier].all(next => row_falls_slowly(sheet[earlier], next_sheet[next], earlier, onward))
+    onward[earlier].all(
+      next => line_falls_slowly(sheet[earlier], next_sheet[next], earlier, onward)
+    )
   }
 }
 
-fn row_falls_slowly(row: Row, next_row: Row, earlier: Slot, onward: [List<Int>]) -> Bool {
+fn line_falls_slowly(
+  line: SheetLine,
+  next_line: SheetLine,
+  earlier: Slot,
+  onward: [List<Int>],
+) -> Bool {
   every later in 0..slots {
     onward[later].all(next => {
-      Int(row[later]) <= Int(next_row[next]) + 1 or jars(earlier, later, next)
+      Int(line[later]) <= Int(next_line[next]) + 1 or jars(earlier, later, next)
     })
   }
 }

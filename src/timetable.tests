@@ -9,8 +9,8 @@ test "a tune that's on its way in order needs as long as its last note flies" {
   expect beats_needed_in("T1.2.3.\n#dcba..", [:left, :left, :left]) == 5
 }
 
-test "a pair that can't be heard in order needs the most beats, though each note is near" {
-  expect beats_needed_in("T21.3..\n#..dcba", [:left, :left, :left]) == most_beats
+test "a pair that can't be heard in order is out of reach, though each note is near" {
+  expect beats_needed_in("T21.3..\n#..dcba", [:left, :left, :left]) == out_of_reach
 }
 
 test "the check refuses sheets that overestimate by one beat" {
