@@ -77,34 +77,61 @@ fn jars(earlier: Int, later: Int, later_next: Int) -> Bool {
   later_next == arrived and later != arrived and earlier != arrived
 }
 
-// Searches breadth first from the pairs that have been heard, by undoing one beat at a time.
-fn work_backward(room: Cave, start: Eel) -> Map<Eel, Sheet> {
-  var sheets = Map<Eel, Sheet>(), next_eels = List<List<Int>>()
-  blank = [[out_of_reach; slots]; slots]
-  sheets[start] = blank
-  while next_eels.size < sheets.size {
-    onward = next_positions(room, sheets.key_at(next_eels.size))
-    next_eels.push(onward.map(moved => sheets.position_or_insert(moved, blank)))
+// One beat run backward. The eel's positions are known by their indexes in `eels`.
+data Rewind {
+  eels: List<Eel>,
+  eels_before: List<List<Int>>,         // for each position, those that lead to it
+  slots_before: List<List<List<Int>>>,  // for each position and slot, the slots that lead to it
+}
+
+fn Rewind.new(room: Cave, start: Eel) -> Rewind {
+  (eels, next_eels) = reachable_positions(room, start)
+  slots_before = eels.map(moved => inverse(next_slots(room, moved)))
+  Rewind { eels, eels_before: inverse(next_eels), slots_before }
+}
+
+// Lists the positions that the eel can reach, and for each, the indexes of those a beat later.
+fn reachable_positions(room: Cave, start: Eel) -> (List<Eel>, List<List<Int>>) {
+  var next_eels = Map.of_pairs([(start, List<Int>())]), done = 0
+  while done < next_eels.size {
+    onward = next_positions(room, next_eels.key_at(done))
+    indexes = onward.map(moved => next_eels.position_or_insert(moved, []))
+    next_eels.value_at(done) = indexes
+    done += 1
   }
 
-  previous_eels = inverse(next_eels)
-  previous_slots = sheets.keys().map(moved => inverse(next_slots(room, moved)))
+  (next_eels.keys(), next_eels.values())
+}
+
+// One number on the sheets: the index of the eel's position, and the slots of a pair of notes.
+data Entry { eel: Int, earlier: Int, later: Int }
+
+// Calls `visit` with each entry that's a beat before this one, unless that beat would jar.
+fn Rewind.each_before(self, next: Entry, visit: fn(Entry)) {
+  for earlier in @slots_before[next.eel][next.earlier] {
+    for later in @slots_before[next.eel][next.later] {
+      if jars(earlier, later, next.later) { continue }
+      for eel in @eels_before[next.eel] { visit(Entry { eel, earlier, later }) }
+    }
+  }
+}
+
+// Searches breadth first from the pairs that have been heard, by undoing one beat at a time.
+fn work_backward(room: Cave, start: Eel) -> Map<Eel, Sheet> {
+  rewind = Rewind(room, start)
+  var sheets = Map.of(rewind.eels, swimmer => (swimmer, [[out_of_reach; slots]; slots]))
   for _, edit sheet in sheets { sheet[arrived][arrived] = 0 }
-  var frontier = List.filled_by(sheets.size, at => (at, arrived, arrived))
+
+  var frontier = List.filled_by(sheets.size, eel => Entry { eel, earlier: arrived, later: arrived })
   for beats in 1..out_of_reach {
-    for (moved, earlier_next, later_next) in replace(edit frontier, []) {
-      for earlier in previous_slots[moved][earlier_next] {
-        for later in previous_slots[moved][later_next] {
-          if jars(earlier, later, later_next) { continue }
-          for at in previous_eels[moved] {
-            edit needed = sheets.value_at(at)[earlier][later]
-            if needed == out_of_reach {
-              needed = beats
-              frontier.push((at, earlier, later))
-            }
-          }
+    for next in replace(edit frontier, []) {
+      rewind.each_before(next, entry => {
+        edit needed = sheets.value_at(entry.eel)[entry.earlier][entry.later]
+        if needed == out_of_reach {
+          needed = beats
+          frontier.push(entry)
         }
-      }
+      })
     }
   }
 
