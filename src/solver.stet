@@ -2,16 +2,14 @@
 //
 // The search is breadth first, within a budget of beats. It drops each position that plainly can't
 // be finished in the beats that are left, which leaves about one in a few hundred. In a winding
-// cave that's still millions, so a search that grows large starts again with a timetable of the
-// cave.
+// cave that's still millions, so a search that grows large starts again with a tighter bound.
 part proofs/solver, proofs/ties
 
+import ./bound { Bound, never_overestimates, tight_for }
 import ./cave { Cave }
-import ./eel { Eel }
-import ./rules { Game, Move, Place }
-import ./timetable { Timetable }
+import ./rules { Game, Move }
 
-// A search of this many positions takes about as long as working out a timetable.
+// A search of this many positions takes about as long as working out a tight bound.
 const large_search = 100_000
 
 pub type Outcome =
@@ -56,10 +54,6 @@ pub spec fn rank(move: Move) -> Int {
   }
 }
 
-spec fn is_for(times: Timetable?, cave: Cave) -> Bool {
-  if times is some(known) { known.cave == cave }
-}
-
 // Returns none if the game can't be won any more.
 pub fn shortest_ending(cave: Cave, game: Game) -> List<Move>? {
   claim if result is some(moves) { is_shortest_ending(cave, game, moves) }
@@ -69,22 +63,23 @@ pub fn shortest_ending(cave: Cave, game: Game) -> List<Move>? {
   }
 
   // Each extra beat nearly doubles the work, so the searches that fall short cost little.
-  var budget: Size = 0, times: Timetable? = none
+  var budget: Size = 0, bound = Bound.rough
   loop {
-    match search(cave, game, budget, times) {
+    match search(cave, game, budget, bound) {
       :found(moves) => return moves
       :hopeless => return none
       :over_budget(visited) => {
         budget += 1
-        if visited > large_search and times is none { times = Timetable(cave, game.eel) }
+        if visited > large_search and bound is :rough { bound = tight_for(cave, game.eel) }
       }
     }
   }
 }
 
-// Looks for the shortest ending, if that has at most `budget` moves.
-pub fn search(cave: Cave, start: Game, budget: Size, times: Timetable? = none) -> Outcome {
-  proved require is_for(times, cave)
+// Looks for the shortest ending, if that has at most `budget` moves. It drops each position that
+// needs more beats than are left, according to `bound`.
+pub fn search(cave: Cave, start: Game, budget: Size, bound: Bound = :rough) -> Outcome {
+  proved require bound.is_for(cave)
   claim if result is :found(moves) { is_shortest_ending(cave, start, moves) }
   claim if result is :found(moves) { moves.size <= budget and wins_ties(cave, start, moves) }
   claim if result is :hopeless {
@@ -105,7 +100,7 @@ pub fn search(cave: Cave, start: Game, budget: Size, times: Timetable? = none) -
     invariant visits[0].game == start and is_tree(cave, visits)
     invariant is_queue(visits, done, budget) and is_index(index_of, visits)
     invariant every at in 0..done {
-      is_expanded(cave, times, visits, index_of, at, budget, dropped_any)
+      is_expanded(cave, bound, visits, index_of, at, budget, dropped_any)
     }
 
     invariant is_in_order(visits, done, 0)
@@ -115,7 +110,7 @@ pub fn search(cave: Cave, start: Game, budget: Size, times: Timetable? = none) -
       prove every moves: List<Move> {
         if start.is_won_by(cave, moves) { visit.depth <= moves.size }
       } by {
-        no_shortcut(cave, times, visits, index_of, done, budget, dropped_any, 0, moves)
+        no_shortcut(cave, bound, visits, index_of, done, budget, dropped_any, 0, moves)
       }
 
       prove every moves: List<Move> {
@@ -123,7 +118,7 @@ pub fn search(cave: Cave, start: Game, budget: Size, times: Timetable? = none) -
           comes_no_later(route(visits, done, []), moves)
         }
       } by {
-        no_earlier_ending(cave, times, visits, index_of, done, budget, dropped_any, 0, moves)
+        no_earlier_ending(cave, bound, visits, index_of, done, budget, dropped_any, 0, moves)
       }
 
       return :found(moves_to(cave, visits, done))
@@ -134,16 +129,16 @@ pub fn search(cave: Cave, start: Game, budget: Size, times: Timetable? = none) -
       invariant visits[0].game == start and is_tree(cave, visits)
       invariant is_queue(visits, done, budget) and is_index(index_of, visits)
       invariant every at in 0..done {
-        is_expanded(cave, times, visits, index_of, at, budget, dropped_any)
+        is_expanded(cave, bound, visits, index_of, at, budget, dropped_any)
       }
 
       invariant is_in_order(visits, done, tried)
       invariant every each in 0..tried {
-        is_followed(cave, times, visits, index_of, done, Move.all[each], budget, dropped_any)
+        is_followed(cave, bound, visits, index_of, done, Move.all[each], budget, dropped_any)
       }
 
       next = visit.game.after(cave, move) else continue
-      if visit.depth + 1 + lower_bound(cave, times, next) > budget {
+      if visit.depth + 1 + bound.beats_needed(cave, next) > budget {
         dropped_any = true
       } else if not index_of.has(next) {
         index_of[next] = visits.size
@@ -157,7 +152,7 @@ pub fn search(cave: Cave, start: Game, budget: Size, times: Timetable? = none) -
   prove every moves: List<Move> {
     if start.is_won_by(cave, moves) { dropped_any and moves.size > budget }
   } by {
-    no_shortcut(cave, times, visits, index_of, done, budget, dropped_any, 0, moves)
+    no_shortcut(cave, bound, visits, index_of, done, budget, dropped_any, 0, moves)
   }
 
   if dropped_any { :over_budget(visits.size) } else { :hopeless }
@@ -180,35 +175,4 @@ fn moves_to(cave: Cave, visits: [Visit], last: Size) -> List<Move> {
   }
 
   moves
-}
-
-// No ending is shorter than this.
-fn lower_bound(cave: Cave, times: Timetable?, game: Game) -> Int {
-  if times is some(known) { known.beats_needed(game) } else { beats_needed(cave, game) }
-}
-
-// This is only a rough bound, but it's quick. Each note needs time of its own, and also has to
-// arrive at least a beat after the one before it.
-fn beats_needed(cave: Cave, game: Game) -> Int {
-  claim result >= 0
-
-  var beats = 0
-  for place in game.notes {
-    if place is not :heard {
-      beats = max(beats + 1, beats_to_arrive(cave, game.eel, place))
-    }
-  }
-
-  beats
-}
-
-// An echo that isn't in line with the turtle has to go through the eel. Until they meet, the two
-// close in by at most two squares a beat.
-fn beats_to_arrive(cave: Cave, eel: Eel, place: Place) -> Int {
-  match place {
-    :echo(square, direction) if cave.is_in_line(square, direction) => 1
-    :echo(square, _) => (square.distance_to(eel.mouth()) + 1) / 2 + rules.passage_beats
-    :bead(countdown) => countdown
-    :heard | :jarring => 0
-  }
 }

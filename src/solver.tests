@@ -82,14 +82,14 @@ test "a timetable can be worked out for any cave, and changes no ending" (seed: 
   set_time_limit(120s)
   var rng = random.new(seed)
   (room, start) = random_game(edit rng)
-  times = Timetable(room, start.eel)
+  tight = tight_for(room, start.eel)
 
   var game = start
   for _ in 0..8 {
     if search(room, game, 18) is :found(ending) {
-      expect search(room, game, ending.size, times) == :found(ending)
+      expect search(room, game, ending.size, tight) == :found(ending)
     } else {
-      expect search(room, game, 18, times) is not :found(_)
+      expect search(room, game, 18, tight) is not :found(_)
     }
 
     game = game.after(room, Move.all[rng.below(Move.all.size)]) else game

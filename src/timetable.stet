@@ -36,7 +36,7 @@ pub fn Timetable.new(room: Cave, start: Eel) -> Timetable {
 }
 
 // No ending is shorter than this. It's 0 for an eel that the timetable says nothing about.
-pub fn Timetable.beats_needed(self, game: Game) -> Int {
+pub fn Timetable.pair_bound(self, game: Game) -> Int {
   if @sheets.get(game.eel) is some(sheet) { slowest_pair(sheet, game) } else { 0 }
 }
 

@@ -1,16 +1,16 @@
 import ./sketches { cave_in, game_in }
 
-fn beats_needed_in(sketch: Str, directions: [Direction; 3]) -> Int {
+fn pair_bound_in(sketch: Str, directions: [Direction; 3]) -> Int {
   game = game_in(sketch, directions)
-  Timetable(cave_in(sketch), game.eel).beats_needed(game)
+  Timetable(cave_in(sketch), game.eel).pair_bound(game)
 }
 
 test "a tune that's on its way in order needs as long as its last note flies" {
-  expect beats_needed_in("T1.2.3.\n#dcba..", [:left, :left, :left]) == 5
+  expect pair_bound_in("T1.2.3.\n#dcba..", [:left, :left, :left]) == 5
 }
 
 test "a pair that can't be heard in order is out of reach, though each note is near" {
-  expect beats_needed_in("T21.3..\n#..dcba", [:left, :left, :left]) == out_of_reach
+  expect pair_bound_in("T21.3..\n#..dcba", [:left, :left, :left]) == out_of_reach
 }
 
 test "the check refuses sheets that overestimate by one beat" {

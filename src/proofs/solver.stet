@@ -28,7 +28,7 @@ spec fn is_index(index_of: Map<Game, Size>, visits: [Visit]) -> Bool {
 
 spec fn is_followed(
   cave: Cave,
-  times: Timetable?,
+  bound: Bound,
   visits: [Visit],
   index_of: Map<Game, Size>,
   from: Int,
@@ -38,7 +38,7 @@ spec fn is_followed(
 ) -> Bool {
   visit = visits.get(from) else return false
   next = visit.game.after(cave, move) else return true
-  (dropped_any and visit.depth + 1 + lower_bound(cave, times, next) > budget)
+  (dropped_any and visit.depth + 1 + bound.beats_needed(cave, next) > budget)
     or (index_of.get(next) is some(at)
       and at < visits.size
       and visits[at].depth <= visit.depth + 1
@@ -47,7 +47,7 @@ spec fn is_followed(
 
 spec fn is_expanded(
   cave: Cave,
-  times: Timetable?,
+  bound: Bound,
   visits: [Visit],
   index_of: Map<Game, Size>,
   at: Int,
@@ -55,48 +55,14 @@ spec fn is_expanded(
   dropped_any: Bool,
 ) -> Bool {
   0 <= at < visits.size and visits[at].game.mood() != :asleep and every move: Move {
-    is_followed(cave, times, visits, index_of, at, move, budget, dropped_any)
+    is_followed(cave, bound, visits, index_of, at, move, budget, dropped_any)
   }
-}
-
-proof fn note_closes_in_slowly(cave: Cave, eel: Eel, moved: Eel, before: Place, after: Place) {
-  require rules.goes_on(cave, moved, before, after) and eel.mouth().distance_to(moved.mouth()) <= 1
-  claim beats_to_arrive(cave, eel, before) <= beats_to_arrive(cave, moved, after) + 1
-}
-
-// A beat brings the bound down by at most one.
-proof fn bound_falls_slowly(cave: Cave, game: Game, move: Move, next: Game) {
-  require game.after(cave, move) == next
-  claim beats_needed(cave, game) <= beats_needed(cave, next) + 1 or next.mood() == :startled
-
-  note_closes_in_slowly(cave, game.eel, next.eel, game.notes[0], next.notes[0])
-  note_closes_in_slowly(cave, game.eel, next.eel, game.notes[1], next.notes[1])
-  note_closes_in_slowly(cave, game.eel, next.eel, game.notes[2], next.notes[2])
-}
-
-proof fn rough_bound_is_safe(cave: Cave, game: Game, moves: [Move]) {
-  require game.is_won_by(cave, moves)
-  claim beats_needed(cave, game) <= moves.size and game.mood() != :startled
-  decreases moves.size
-
-  if moves.size > 0 and game.after(cave, moves[0]) is some(next) {
-    rough_bound_is_safe(cave, next, moves[1..])
-    bound_falls_slowly(cave, game, moves[0], next)
-  }
-}
-
-proof fn bound_is_safe(cave: Cave, times: Timetable?, game: Game, moves: [Move]) {
-  require is_for(times, cave) and game.is_won_by(cave, moves)
-  claim lower_bound(cave, times, game) <= moves.size
-
-  rough_bound_is_safe(cave, game, moves)
-  if times is some(known) { timetable.never_overestimates(known, game, moves) }
 }
 
 // An ending from any visit has to get as deep as the first unfinished visit, or go over the budget.
 proof fn no_shortcut(
   cave: Cave,
-  times: Timetable?,
+  bound: Bound,
   visits: [Visit],
   index_of: Map<Game, Size>,
   done: Int,
@@ -108,18 +74,18 @@ proof fn no_shortcut(
   require 0 <= done <= visits.size and 0 <= from < visits.size
   require is_queue(visits, done, budget) and is_index(index_of, visits)
   require every at in 0..done {
-    is_expanded(cave, times, visits, index_of, at, budget, dropped_any)
+    is_expanded(cave, bound, visits, index_of, at, budget, dropped_any)
   }
 
-  require is_for(times, cave) and visits[from].game.is_won_by(cave, moves)
+  require bound.is_for(cave) and visits[from].game.is_won_by(cave, moves)
   claim (done < visits.size and visits[from].depth + moves.size >= visits[done].depth)
     or (dropped_any and visits[from].depth + moves.size > budget)
   decreases moves.size
 
   if from < done and moves.size > 0 and visits[from].game.after(cave, moves[0]) is some(next) {
-    bound_is_safe(cave, times, next, moves[1..])
+    never_overestimates(bound, cave, next, moves[1..])
     if index_of.get(next) is some(at) {
-      no_shortcut(cave, times, visits, index_of, done, budget, dropped_any, at, moves[1..])
+      no_shortcut(cave, bound, visits, index_of, done, budget, dropped_any, at, moves[1..])
     }
   }
 }

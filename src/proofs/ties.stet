@@ -73,7 +73,7 @@ proof fn routes_are_in_order(
 // No ending that's as long as the route to the first unfinished visit comes before that route.
 proof fn no_earlier_ending(
   cave: Cave,
-  times: Timetable?,
+  bound: Bound,
   visits: [Visit],
   index_of: Map<Game, Size>,
   done: Int,
@@ -86,10 +86,10 @@ proof fn no_earlier_ending(
   require is_tree(cave, visits) and is_in_order(visits, done, 0)
   require is_queue(visits, done, budget) and is_index(index_of, visits)
   require every at in 0..done {
-    is_expanded(cave, times, visits, index_of, at, budget, dropped_any)
+    is_expanded(cave, bound, visits, index_of, at, budget, dropped_any)
   }
 
-  require is_for(times, cave) and visits[from].game.is_won_by(cave, moves)
+  require bound.is_for(cave) and visits[from].game.is_won_by(cave, moves)
   require visits[from].depth + moves.size == visits[done].depth
   claim comes_no_later(route(visits, done, []), route(visits, from, moves))
   decreases moves.size
@@ -98,15 +98,15 @@ proof fn no_earlier_ending(
     routes_are_in_order(cave, visits, done, done, [], from, moves)
   } else if visits[from].game.after(cave, moves[0]) is some(next) {
     rest = moves[1..]
-    bound_is_safe(cave, times, next, rest)
-    prove is_followed(cave, times, visits, index_of, from, moves[0], budget, dropped_any)
+    never_overestimates(bound, cave, next, rest)
+    prove is_followed(cave, bound, visits, index_of, from, moves[0], budget, dropped_any)
     if index_of.get(next) is some(at) {
       // The search reached `next` no sooner than these moves do, or there'd be a shorter ending.
-      no_shortcut(cave, times, visits, index_of, done, budget, dropped_any, at, rest)
+      no_shortcut(cave, bound, visits, index_of, done, budget, dropped_any, at, rest)
       prove visits[at].depth == visits[from].depth + 1
 
       // So its route there, and then the rest, is an ending as long as this one and no later.
-      no_earlier_ending(cave, times, visits, index_of, done, budget, dropped_any, at, rest)
+      no_earlier_ending(cave, bound, visits, index_of, done, budget, dropped_any, at, rest)
       order_is_reflexive(rest)
       routes_are_in_order(
         cave,

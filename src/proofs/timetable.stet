@@ -60,7 +60,7 @@ proof fn slowest_pair_falls_slowly(
 
 pub proof fn never_overestimates(times: Timetable, game: Game, moves: [Move]) {
   require game.is_won_by(times.cave, moves)
-  claim times.beats_needed(game) <= moves.size and game.mood() != :startled
+  claim times.pair_bound(game) <= moves.size and game.mood() != :startled
   decreases moves.size
 
   if moves.size > 0 and game.after(times.cave, moves[0]) is some(next) {
