@@ -20,6 +20,17 @@ pub type Outcome =
 // A position, and the move that first reached it from the visit at index `parent`.
 data Visit { game: Game, move: Move, parent: Size, depth: Size }
 
+// A search that's under way.
+data Search {
+  cave: Cave,
+  bound: read Bound,
+  budget: Size,
+  visits: List<Visit>,        // each position that's been reached, in the order it was
+  index_of: Map<Game, Size>,  // where each of those is in `visits`
+  done: Size = 0,             // how many visits have had all of their moves tried
+  dropped_any: Bool = false,  // whether the budget has ruled out any position
+}
+
 // Whether these moves win the game, and no fewer do.
 pub spec fn is_shortest_ending(cave: Cave, game: Game, moves: [Move]) -> Bool {
   game.is_won_by(cave, moves) and every other: List<Move> {
@@ -92,70 +103,65 @@ pub fn search(cave: Cave, start: Game, budget: Size, bound: Bound = :rough) -> O
     }
   }
 
-  var visits: List<Visit> = [Visit { game: start, move: :still, parent: 0, depth: 0 }]
-  var index_of = Map<Game, Size>(), dropped_any = false, done = 0
-  index_of[start] = 0
-  while done < visits.size {
-    invariant 0 <= done <= visits.size and visits.size > 0
-    invariant visits[0].game == start and is_tree(cave, visits)
-    invariant is_queue(visits, done, budget) and is_index(index_of, visits)
-    invariant every at in 0..done {
-      is_expanded(cave, bound, visits, index_of, at, budget, dropped_any)
-    }
+  first = Visit { game: start, move: :still, parent: 0, depth: 0 }
+  var state = Search { cave, bound, budget, visits: [first], index_of: Map() }
+  state.index_of[start] = 0
+  while state.done < state.visits.size {
+    invariant state.cave == cave and state.budget == budget
+    invariant state.is_sound(0) and state.visits[0].game == start
 
-    invariant is_in_order(visits, done, 0)
-
-    visit = visits[done]
+    visit = state.visits[state.done]
     if visit.game.mood() == :asleep {
       prove every moves: List<Move> {
         if start.is_won_by(cave, moves) { visit.depth <= moves.size }
       } by {
-        no_shortcut(cave, bound, visits, index_of, done, budget, dropped_any, 0, moves)
+        no_shortcut(state, 0, moves)
       }
 
       prove every moves: List<Move> {
         if start.is_won_by(cave, moves) and moves.size == visit.depth {
-          comes_no_later(route(visits, done, []), moves)
+          comes_no_later(route(state.visits, state.done, []), moves)
         }
       } by {
-        no_earlier_ending(cave, bound, visits, index_of, done, budget, dropped_any, 0, moves)
+        no_earlier_ending(state, 0, moves)
       }
 
-      return :found(moves_to(cave, visits, done))
+      return :found(moves_to(cave, state.visits, state.done))
     }
 
-    for tried, move in Move.all {
-      invariant done < visits.size and visits[done] == visit
-      invariant visits[0].game == start and is_tree(cave, visits)
-      invariant is_queue(visits, done, budget) and is_index(index_of, visits)
-      invariant every at in 0..done {
-        is_expanded(cave, bound, visits, index_of, at, budget, dropped_any)
-      }
-
-      invariant is_in_order(visits, done, tried)
-      invariant every each in 0..tried {
-        is_followed(cave, bound, visits, index_of, done, Move.all[each], budget, dropped_any)
-      }
-
-      next = visit.game.after(cave, move) else continue
-      if visit.depth + 1 + bound.beats_needed(cave, next) > budget {
-        dropped_any = true
-      } else if not index_of.has(next) {
-        index_of[next] = visits.size
-        visits.push(Visit { game: next, move, parent: done, depth: visit.depth + 1 })
-      }
-    }
-
-    done += 1
+    state.expand()
   }
 
   prove every moves: List<Move> {
-    if start.is_won_by(cave, moves) { dropped_any and moves.size > budget }
+    if start.is_won_by(cave, moves) { state.dropped_any and moves.size > budget }
   } by {
-    no_shortcut(cave, bound, visits, index_of, done, budget, dropped_any, 0, moves)
+    no_shortcut(state, 0, moves)
   }
 
-  if dropped_any { :over_budget(visits.size) } else { :hopeless }
+  if state.dropped_any { :over_budget(state.visits.size) } else { :hopeless }
+}
+
+// Tries each move from the first visit that isn't done.
+fn Search.expand(edit self) {
+  proved require @is_sound(0) and @done < @visits.size and @visits[@done].game.mood() != :asleep
+  claim @is_sound(0) and @visits[0] == old @visits[0]
+
+  visit = @visits[@done]
+  for tried, move in Move.all {
+    invariant @done < @visits.size and @visits[@done] == visit and @visits[0] == old @visits[0]
+    invariant @is_sound(tried)
+    invariant every each in 0..tried { @is_followed(@done, Move.all[each]) }
+
+    next = visit.game.after(@cave, move) else continue
+    if visit.depth + 1 + @bound.beats_needed(@cave, next) > @budget {
+      @dropped_any = true
+    } else if not @index_of.has(next) {
+      @index_of[next] = @visits.size
+      @visits.push(Visit { game: next, move, parent: @done, depth: visit.depth + 1 })
+    }
+  }
+
+  @done += 1
 }
 
 fn moves_to(cave: Cave, visits: [Visit], last: Size) -> List<Move> {

@@ -2,6 +2,17 @@
 // that's no deeper than it should be, or was dropped by a bound that never overestimates.
 part of solver
 
+// What holds of a search that has tried so many moves from the first visit that isn't done.
+spec fn Search.is_sound(self, tried: Int) -> Bool {
+  @bound.is_for(@cave)
+    and @done <= @visits.size
+    and is_tree(@cave, @visits)
+    and is_queue(@visits, @done, @budget)
+    and is_index(@index_of, @visits)
+    and is_in_order(@visits, @done, tried)
+    and every at in 0..@done { @is_expanded(at) }
+}
+
 // Each visit but the first is one move on from its parent.
 spec fn is_tree(cave: Cave, visits: [Visit]) -> Bool {
   visits.size > 0 and visits[0].depth == 0 and every at in 1..visits.size {
@@ -26,66 +37,34 @@ spec fn is_index(index_of: Map<Game, Size>, visits: [Visit]) -> Bool {
   every game, at in index_of { at < visits.size and visits[at].game == game }
 }
 
-spec fn is_followed(
-  cave: Cave,
-  bound: Bound,
-  visits: [Visit],
-  index_of: Map<Game, Size>,
-  from: Int,
-  move: Move,
-  budget: Int,
-  dropped_any: Bool,
-) -> Bool {
-  visit = visits.get(from) else return false
-  next = visit.game.after(cave, move) else return true
-  (dropped_any and visit.depth + 1 + bound.beats_needed(cave, next) > budget)
-    or (index_of.get(next) is some(at)
-      and at < visits.size
-      and visits[at].depth <= visit.depth + 1
-      and (at == 0 or is_found_before(visits[at], from, rank(move) + 1)))
+spec fn Search.is_followed(self, from: Int, move: Move) -> Bool {
+  visit = @visits.get(from) else return false
+  next = visit.game.after(@cave, move) else return true
+  (@dropped_any and visit.depth + 1 + @bound.beats_needed(@cave, next) > @budget)
+    or (@index_of.get(next) is some(at)
+      and at < @visits.size
+      and @visits[at].depth <= visit.depth + 1
+      and (at == 0 or is_found_before(@visits[at], from, rank(move) + 1)))
 }
 
-spec fn is_expanded(
-  cave: Cave,
-  bound: Bound,
-  visits: [Visit],
-  index_of: Map<Game, Size>,
-  at: Int,
-  budget: Int,
-  dropped_any: Bool,
-) -> Bool {
-  0 <= at < visits.size and visits[at].game.mood() != :asleep and every move: Move {
-    is_followed(cave, bound, visits, index_of, at, move, budget, dropped_any)
-  }
+spec fn Search.is_expanded(self, at: Int) -> Bool {
+  0 <= at < @visits.size
+    and @visits[at].game.mood() != :asleep
+    and every move: Move { @is_followed(at, move) }
 }
 
 // An ending from any visit has to get as deep as the first unfinished visit, or go over the budget.
-proof fn no_shortcut(
-  cave: Cave,
-  bound: Bound,
-  visits: [Visit],
-  index_of: Map<Game, Size>,
-  done: Int,
-  budget: Int,
-  dropped_any: Bool,
-  from: Int,
-  moves: [Move],
-) {
-  require 0 <= done <= visits.size and 0 <= from < visits.size
-  require is_queue(visits, done, budget) and is_index(index_of, visits)
-  require every at in 0..done {
-    is_expanded(cave, bound, visits, index_of, at, budget, dropped_any)
-  }
-
-  require bound.is_for(cave) and visits[from].game.is_won_by(cave, moves)
-  claim (done < visits.size and visits[from].depth + moves.size >= visits[done].depth)
-    or (dropped_any and visits[from].depth + moves.size > budget)
+proof fn no_shortcut(state: Search, from: Int, moves: [Move]) {
+  require state.is_sound(0) and 0 <= from < state.visits.size
+  require state.visits[from].game.is_won_by(state.cave, moves)
+  claim (state.done < state.visits.size
+      and state.visits[from].depth + moves.size >= state.visits[state.done].depth)
+    or (state.dropped_any and state.visits[from].depth + moves.size > state.budget)
   decreases moves.size
 
-  if from < done and moves.size > 0 and visits[from].game.after(cave, moves[0]) is some(next) {
-    never_overestimates(bound, cave, next, moves[1..])
-    if index_of.get(next) is some(at) {
-      no_shortcut(cave, bound, visits, index_of, done, budget, dropped_any, at, moves[1..])
-    }
+  (cave, game) = (state.cave, state.visits[from].game)
+  if from < state.done and moves.size > 0 and game.after(cave, moves[0]) is some(next) {
+    never_overestimates(state.bound, cave, next, moves[1..])
+    if state.index_of.get(next) is some(at) { no_shortcut(state, at, moves[1..]) }
   }
 }

@@ -71,42 +71,27 @@ proof fn routes_are_in_order(
 }
 
 // No ending that's as long as the route to the first unfinished visit comes before that route.
-proof fn no_earlier_ending(
-  cave: Cave,
-  bound: Bound,
-  visits: [Visit],
-  index_of: Map<Game, Size>,
-  done: Int,
-  budget: Int,
-  dropped_any: Bool,
-  from: Int,
-  moves: [Move],
-) {
-  require 0 <= done < visits.size and 0 <= from < visits.size
-  require is_tree(cave, visits) and is_in_order(visits, done, 0)
-  require is_queue(visits, done, budget) and is_index(index_of, visits)
-  require every at in 0..done {
-    is_expanded(cave, bound, visits, index_of, at, budget, dropped_any)
-  }
-
-  require bound.is_for(cave) and visits[from].game.is_won_by(cave, moves)
-  require visits[from].depth + moves.size == visits[done].depth
-  claim comes_no_later(route(visits, done, []), route(visits, from, moves))
+proof fn no_earlier_ending(state: Search, from: Int, moves: [Move]) {
+  require state.is_sound(0) and state.done < state.visits.size and 0 <= from < state.visits.size
+  require state.visits[from].game.is_won_by(state.cave, moves)
+  require state.visits[from].depth + moves.size == state.visits[state.done].depth
+  claim comes_no_later(route(state.visits, state.done, []), route(state.visits, from, moves))
   decreases moves.size
 
+  (cave, visits, done) = (state.cave, state.visits, state.done)
   if moves.size == 0 {
     routes_are_in_order(cave, visits, done, done, [], from, moves)
   } else if visits[from].game.after(cave, moves[0]) is some(next) {
     rest = moves[1..]
-    never_overestimates(bound, cave, next, rest)
-    prove is_followed(cave, bound, visits, index_of, from, moves[0], budget, dropped_any)
-    if index_of.get(next) is some(at) {
+    never_overestimates(state.bound, cave, next, rest)
+    prove state.is_followed(from, moves[0])
+    if state.index_of.get(next) is some(at) {
       // The search reached `next` no sooner than these moves do, or there'd be a shorter ending.
-      no_shortcut(cave, bound, visits, index_of, done, budget, dropped_any, at, rest)
+      no_shortcut(state, at, rest)
       prove visits[at].depth == visits[from].depth + 1
 
       // So its route there, and then the rest, is an ending as long as this one and no later.
-      no_earlier_ending(cave, bound, visits, index_of, done, budget, dropped_any, at, rest)
+      no_earlier_ending(state, at, rest)
       order_is_reflexive(rest)
       routes_are_in_order(
         cave,
