@@ -107,11 +107,14 @@ fn reachable_positions(room: Cave, start: Eel) -> (List<Eel>, List<List<Int>>) {
 data Entry { eel: Int, earlier: Int, later: Int }
 
 // Calls `visit` with each entry that's a beat before this one, unless that beat would jar.
-fn Rewind.each_before(self, next: Entry, visit: fn(Entry)) {
-  for earlier in @slots_before[next.eel][next.earlier] {
-    for later in @slots_before[next.eel][next.later] {
+// It runs millions of times, so it's inlined, and looks each list up just once.
+inline fn Rewind.each_before(self, next: Entry, visit: fn(Entry)) {
+  (eels, slots_before) = (@eels_before[next.eel][..], @slots_before[next.eel][..])
+  laters = slots_before[next.later][..]
+  for earlier in slots_before[next.earlier] {
+    for later in laters {
       if jars(earlier, later, next.later) { continue }
-      for eel in @eels_before[next.eel] { visit(Entry { eel, earlier, later }) }
+      for eel in eels { visit(Entry { eel, earlier, later }) }
     }
   }
 }
