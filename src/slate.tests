@@ -1,5 +1,6 @@
 import ./cave { Square }
 import ./endgame
+import ./looks
 import ./notation
 import ./players { follow_play_line, stray }
 import ./puzzle
@@ -23,8 +24,8 @@ fn panels_of(seed: Int, story: Story) -> List<Text> {
 
   drawings = panels_in(svg.parse(file))
   games = [story.puzzle.start] + story.beats.map(beat => beat.game)
-  panel.expect_walls(drawings[0], story.puzzle.cave)
-  for at, game in games { panel.expect_position(drawings[at], story.puzzle.cave, game) }
+  looks.expect_walls(drawings[0], story.puzzle.cave)
+  for at, game in games { looks.expect_position(drawings[at], story.puzzle.cave, game) }
 
   file.split_text("<g class='panel'").list()[1..].map(each => copy each)
 }
@@ -154,7 +155,7 @@ test "the player's eel and walls are in white chalk, and the solver's in yellow"
   expect endgame.finish(edit game)
   for beat, drawing in panels_in(svg.parse(file_of(3, game))) {
     swimmer = drawing.only(each => each.get("class") == "eel")
-    for figure in [swimmer, panel.walls_in(drawing).children[0]] {
+    for figure in [swimmer, looks.walls_in(drawing).children[0]] {
       expect figure.get("stroke") == "currentColor"
       expect figure.get("color") == if beat <= 2 { "#f1f0e6" } else { "#ffdf5e" }
     }
@@ -197,7 +198,7 @@ test "a turtle in the top left corner snores below the caption" {
   var game = notation.replay(puzzle.from_seed(2), "")
   expect endgame.finish(edit game)
   last = panels_in(svg.parse(file_of(2, game)))[17]
-  snore = panel.snore_in(last) else panic("no snore")
+  snore = looks.snore_in(last) else panic("no snore")
 
   // These are the middles of lines that are 2 wide, so this leaves a line's width between them.
   expect bounds_of(snore).top - bounds_of(caption_of(last)).bottom > 4.0
@@ -225,21 +226,21 @@ fn expect_hint_drawn(seed: Int, played: Story, show: Size) {
     is_shown = at > played.beats.size
     number = if is_shown { kept + at - played.beats.size } else { at }
     game = if is_shown { onward } else { played }
-    panel.expect_position(drawing, level.cave, game.position(number))
+    looks.expect_position(drawing, level.cave, game.position(number))
 
     caption = caption_of(drawing)
     expect caption.get("aria-label")
       == if at == 0 { "start" } else { "{number}. {game.beats[number - 1].move.name}" }
     expect caption.get("color") == if is_shown { "#ffdf5e" } else { "#f1f0e6" }
 
-    var remarks = panel.remarks_in(drawing)
-    if at > kept and not is_shown { panel.expect_strike(drawing, remarks.remove(0), level.cave) }
+    var remarks = looks.remarks_in(drawing)
+    if at > kept and not is_shown { looks.expect_strike(drawing, remarks.remove(0), level.cave) }
     if not is_shown and lines.any(line => line.starts_with("Off course since beat {at}.")) {
-      panel.expect_underline(drawing, remarks.remove(0), caption)
+      looks.expect_underline(drawing, remarks.remove(0), caption)
     }
 
     if at == kept and square_named(played, kept, lines) is some(square) {
-      panel.expect_cross(drawing, remarks.remove(0), square)
+      looks.expect_cross(drawing, remarks.remove(0), square)
     }
 
     expect remarks.is_empty()
