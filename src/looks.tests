@@ -1,10 +1,13 @@
 // Helpers that look at a panel as a player would, by where its chalk lands. They use none of the
-// drawing's own geometry.
+// drawing's own geometry, nor its colors for the notes.
 import ./cave { Cave, Direction, Square }
 import ./chalk
 import ./eel { Eel }
 import ./rules { Game, Mood }
 import ./svg { Element, Frame, Spot }
+
+// In squares, this is less than the tenth of a pixel that the file gives places to.
+pub const hair = 0.001
 
 // Where a panel's cave is on the page.
 pub data Grid { frame: Frame }
@@ -12,7 +15,7 @@ pub data Grid { frame: Frame }
 pub fn grid_of(drawing: Element) -> Grid { Grid { frame: walls_in(drawing).frame } }
 
 // Both numbers count squares from the middle of the top left one.
-fn Grid.spot(self, x: F64, y: F64) -> Spot { @frame.spot(40.0 * x + 20.0, 40.0 * y + 20.0) }
+pub fn Grid.spot(self, x: F64, y: F64) -> Spot { @frame.spot(40.0 * x + 20.0, 40.0 * y + 20.0) }
 
 fn Grid.middle(self, square: Square) -> Spot { @spot(F64(square.x), F64(square.y)) }
 
@@ -23,7 +26,9 @@ fn Grid.between(self, from: Square, to: Square, share: F64) -> Spot {
 }
 
 // The distance between two spots, in squares.
-fn Grid.gap(self, from: Spot, to: Spot) -> F64 { from.distance_to(to) / (40.0 * @frame.across.x) }
+pub fn Grid.gap(self, from: Spot, to: Spot) -> F64 {
+  from.distance_to(to) / (40.0 * @frame.across.x)
+}
 
 pub fn Grid.square_under(self, spot: Spot) -> Square? {
   x = (spot.x - @frame.origin.x) / (40.0 * @frame.across.x)
@@ -75,6 +80,7 @@ pub fn expect_position(drawing: Element, room: Cave, game: Game) {
 
 fn expect_turtle(drawing: Element, grid: Grid, square: Square, mood: Mood) {
   turtle = drawing.only(each => each.get("class").starts_with("turtle"))
+  expect turtle.get("class") == "turtle {mood.name}"
   shell = turtle.children[0].spots()
   expect shell.size > 1 and shell.all(spot => grid.square_under(spot) == square)
 
@@ -153,16 +159,26 @@ fn expect_eel(drawing: Element, grid: Grid, swimmer: Eel) {
 
 const eel_and_notes: List<Text> = ["eel", "echo", "bead", "heard", "jarring"]
 
+const note_colors: List<Text> = ["#ff9fbd", "#8ad4ff", "#a4eb9b"]
+
+// Checks that each note is drawn once, in its own color and as what it now is.
 fn expect_notes(drawing: Element, grid: Grid, game: Game) {
   // The eel is opaque, so it would hide any note that was drawn before it.
   layers = drawing.select(each => eel_and_notes.has(each.get("class")))
   expect layers.size == 4 and layers[0].get("class") == "eel"
 
+  // Nothing else is in a note's color.
+  expect drawing.select(each => note_colors.any(color => each.mentions(color))).size == 3
+
   marks = layers[1..]
   for note, place in game.notes {
     mark = marks[note]
+    expect_color(mark, note_colors[note])
     match place {
-      :echo(square, direction) => expect_echo(mark, grid, square, direction)
+      :echo(square, direction) => {
+        is_alone = marks.count(other => grid.square_under(other.frame.origin) == square) == 1
+        expect_echo(mark, grid, square, direction, is_alone)
+      }
       :bead(countdown) => expect_bead(mark, grid, game.eel, countdown)
       :heard | :jarring => expect_quaver(mark, grid, is_crossed_out: place is :jarring)
     }
@@ -176,6 +192,15 @@ fn expect_notes(drawing: Element, grid: Grid, game: Game) {
   }
 
   expect_readable(marks.filter(mark => mark.get("class") is "echo" | "bead"))
+}
+
+// A bead is filled with its color. Any other note is drawn in it.
+fn expect_color(mark: Element, color: Str) {
+  if mark.get("class") == "bead" {
+    expect disc_of(mark).get("fill") == color
+  } else {
+    expect mark.children[..2].all(line => line.get("stroke") == color)
+  }
 }
 
 // Rims may overlap, but no note's disc is over another's numeral or ripples, whichever is on top.
@@ -205,11 +230,18 @@ pub fn covers(mark: Element, spot: Spot) -> Bool {
 
 pub fn disc_of(mark: Element) -> Element { mark.only(each => each.name == "circle") }
 
-// A ring on its square, with ripples on the side that it's flying toward.
-fn expect_echo(mark: Element, grid: Grid, square: Square, direction: Direction) {
+// A ring on its square, with ripples on the side that it's flying toward. It's right in the middle
+// if it has the square to itself.
+fn expect_echo(mark: Element, grid: Grid, square: Square, direction: Direction, is_alone: Bool) {
+  expect mark.get("class") == "echo"
   ring = disc_of(mark)
   center = ring.center()
   expect grid.square_under(center) == square and ring.get("fill") == chalk.slate
+  if is_alone { expect grid.gap(center, grid.middle(square)) < hair }
+
+  // The ripples are turned to point straight ahead.
+  way = ring.frame.spot(40.0 * F64(direction.dx), 40.0 * F64(direction.dy))
+  expect grid.gap(mark.children[1].frame.spot(40.0, 0.0), way) < hair
 
   ripples = mark.children[1].spots()
   expect not ripples.is_empty()
@@ -221,6 +253,7 @@ fn expect_echo(mark: Element, grid: Grid, square: Square, direction: Direction) 
 
 // A bead spends a beat in the front half of each square of the eel, and a beat in the back half.
 fn expect_bead(mark: Element, grid: Grid, swimmer: Eel, countdown: Int) {
+  expect mark.get("class") == "bead"
   [mouth, neck, belly, tail] = swimmer.body
   (x, y) = (F64(mouth.x), F64(mouth.y))
   (left_x, left_y) = (y - F64(neck.y), F64(neck.x) - x)
@@ -254,6 +287,7 @@ fn expect_swallowed(mark: Element, figure: Element, grid: Grid, swimmer: Eel) {
 
 // A note that has reached the turtle is written above the cave, and not in it.
 fn expect_quaver(mark: Element, grid: Grid, is_crossed_out: Bool) {
+  expect mark.get("class") == if is_crossed_out { "jarring" } else { "heard" }
   expect mark.spots().all(spot => spot.y < grid.frame.origin.y)
   expect mark.children.any(each => each.strokes().size == 2) == is_crossed_out
 }

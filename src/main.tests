@@ -9,6 +9,8 @@ fn says(arguments: Str) -> Text {
   result.stderr
 }
 
+fn panels_saved() -> Int { read_file("slate.svg")?.count("<g class='panel'") else 0 }
+
 fn refusal(exit_code: u8, message: Str) -> CommandResult {
   CommandResult { exit_code, stderr: "lullaby: {message}\n" }
 }
@@ -191,7 +193,7 @@ test "a hint's lines are printed once its slate is saved, and not if it can't be
   with_tool(() => {
     expect hint_for("7 ddr..r. --show 2 -o slate.svg") == hint_for("7 ddr..r. --show 2")
     slate = read_file("slate.svg") else panic("no slate")
-    expect slate.contains("Lost on beat 5.") and slate.count("<g class='panel'") == 1 + 7 + 2
+    expect slate.contains("Lost on beat 5.") and panels_saved() == 1 + 7 + 2
 
     for seed in [1, 5] {
       expect run_command("hint {seed} -o missing/slate.svg")
@@ -280,8 +282,6 @@ test "of a wait that loses the game, the beats that can be kept are periods" wit
 
 // These are the moves of a game in cave 38 that has so many beats, most of them in waits.
 fn long_game(beats: Int) -> Text { "38 l{"w".repeat(132)}{".".repeat(beats - 987)}" }
-
-fn panels_saved() -> Int { read_file("slate.svg")?.count("<g class='panel'") else 0 }
 
 test "a game of 1,000 beats is drawn whole, and the solver's beats don't count" with scenarios {
   set_time_limit(120s)

@@ -4,68 +4,58 @@ import ./looks
 import ./notation
 import ./players { follow_play_line, stray }
 import ./puzzle
-import ./rules { Game, Place }
 import ./solver
 import ./svg { Element }
 import ./verdict { verdict_of }
 
-fn file_of(seed: Int, story: Story) -> Text {
-  var file = List<u8>()
-  draw(seed, story, verdict_of(story), piece => file.extend(piece))
-  file.into_text() else panic("not UTF-8")
-}
-
-fn panels_in(slate: Element) -> List<Element> { slate.select(each => each.get("class") == "panel") }
-
-// Returns the source of each panel, once it has checked that each shows its beat's position.
-fn panels_of(seed: Int, story: Story) -> List<Text> {
-  file = file_of(seed, story)
+// Gathers the pieces of a file, and reads it back.
+fn page_from(write: fn(fn([u8]))) -> Element {
+  var bytes = List<u8>()
+  write(piece => bytes.extend(piece))
+  file = bytes.into_text() else panic("not UTF-8")
   expect not file.contains("NaN")
+  svg.parse(file)
+}
 
-  drawings = panels_in(svg.parse(file))
+fn page_of(seed: Int, story: Story) -> Element {
+  page_from(add => draw(seed, story, verdict_of(story), add))
+}
+
+fn hint_page_of(seed: Int, hint: Hint) -> Element { page_from(add => draw_hint(seed, hint, add)) }
+
+fn is_chalked(element: Element) -> Bool { element.get("filter") == "url(#chalk)" }
+
+data Heading { cave: Text, verdict: Text }
+
+// The heading is the first thing in chalk, and begins with the game's title.
+fn heading_in(page: Element) -> Heading {
+  lines = page.select(is_chalked)[0].children
+  Heading { cave: lines[1].get("aria-label"), verdict: lines[2].get("aria-label") }
+}
+
+fn panels_in(page: Element) -> List<Element> { page.select(each => each.get("class") == "panel") }
+
+fn caption_of(drawing: Element) -> Element {
+  drawing.select(each => each.get("aria-label") != "")[0]
+}
+
+// Returns a game's panels, once it has checked that each shows its beat's position.
+fn checked_panels(seed: Int, story: Story) -> List<Element> {
+  panels = panels_in(page_of(seed, story))
   games = [story.puzzle.start] + story.beats.map(beat => beat.game)
-  looks.expect_walls(drawings[0], story.puzzle.cave)
-  for at, game in games { looks.expect_position(drawings[at], story.puzzle.cave, game) }
+  expect panels.size == games.size
 
-  file.split_text("<g class='panel'").list()[1..].map(each => copy each)
+  looks.expect_walls(panels[0], story.puzzle.cave)
+  for at, game in games { looks.expect_position(panels[at], story.puzzle.cave, game) }
+  panels
 }
 
-const colors: List<Text> = ["#ff9fbd", "#8ad4ff", "#a4eb9b"]
-
-fn is_on(square: Square, place: Place, game: Game) -> Bool {
-  match place {
-    :echo(at, _) => at == square
-    :bead(countdown) => game.eel.body[[3, 3, 2, 2, 1, 1, 0, 0, 0, 0][countdown - 1]] == square
-    else => false
-  }
+fn has_yellow(drawing: Element) -> Bool {
+  not drawing.select(each => each.mentions(chalk.yellow)).is_empty()
 }
 
-// Checks that each note is drawn once, in its own color and as what it now is.
-fn expect_notes(drawing: Str, game: Game) {
-  marks = drawing.split_text("<g class='")
-    .list()
-    .filter(mark => colors.any(color => mark.contains(color)))
-  expect marks.size == 3
-  for note, place in game.notes {
-    expect marks[note].contains(colors[note])
-    match place {
-      :echo(square, direction) => {
-        degrees =
-          ["right", "down", "left", "up"].find(direction.name) else panic("no such direction")
-        expect marks[note].starts_with("echo'")
-          and marks[note].contains("rotate({90 * degrees})'/><g")
-        is_alone = game.notes.count(other => is_on(square, other, game)) == 1
-        middle = "{40 * Int(square.x) + 20}.0 {40 * Int(square.y) + 20}.0"
-        if is_alone {
-          expect marks[note].starts_with("echo' transform='translate({middle})'")
-        }
-      }
-      :bead(_) =>
-        expect marks[note].starts_with("bead'") and marks[note].contains("label='{note + 1}'")
-      :heard => expect marks[note].starts_with("heard'")
-      :jarring => expect marks[note].starts_with("jarring'")
-    }
-  }
+fn shows(drawing: Element, class: Str) -> Bool {
+  not drawing.select(each => each.get("class") == class).is_empty()
 }
 
 test "each beat has a panel that shows every note, and the solver's are yellow" (
@@ -78,34 +68,33 @@ test "each beat has a panel that shows every note, and the solver's are yellow" 
   var game = notation.replay(cave, opening.map(move => "{move.letter}").join(""))
   expect endgame.finish(edit game)
 
-  panels = panels_of(seed, game)
-  expect panels.size == game.beats.size + 1
-  expect panels[0].contains("label='start'") and not panels[0].contains(chalk.yellow)
-  expect_notes(panels[0], cave.start)
+  panels = checked_panels(seed, game)
+  expect caption_of(panels[0]).get("aria-label") == "start" and not has_yellow(panels[0])
   for at, beat in game.beats {
     drawing = panels[at + 1]
-    expect drawing.contains("label='{at + 1}. {beat.move.name}'")
-    expect drawing.contains(chalk.yellow) == (at >= opening.size)
-    expect drawing.contains("turtle asleep") == (at == game.beats.size - 1)
-    expect_notes(drawing, beat.game)
+    expect caption_of(drawing).get("aria-label") == "{at + 1}. {beat.move.name}"
+    expect has_yellow(drawing) == (at >= opening.size)
+    expect shows(drawing, "turtle asleep") == (at == game.beats.size - 1)
   }
 }
 
 test "a lost game ends with a startled turtle" {
   game = notation.replay(puzzle.from_seed(1), "....")
-  last = panels_of(1, game)[4]
-  expect last.contains("turtle startled")
-  expect_notes(last, game.latest())
+  expect shows(checked_panels(1, game)[4], "turtle startled")
+}
+
+// Both numbers count squares from the middle of the top left one.
+fn has_bead_at(drawing: Element, x: F64, y: F64) -> Bool {
+  grid = looks.grid_of(drawing)
+  beads = drawing.select(each => each.get("class") == "bead")
+  beads.any(bead => grid.gap(bead.frame.origin, grid.spot(x, y)) < looks.hair)
 }
 
 test "a bead creeps from the mouth to the tail at half a square a beat" {
-  // This eel lies along y = 60. Its tail's square is centered on x = 20, and a beat later on x
-  // = 60.
-  game = notation.replay(puzzle.from_seed(3), "ld..rrrr")
-  panels = panels_of(3, game)
-  expect panels[7].contains("bead' transform='translate(30.0 60.0)'")
-  expect panels[8].contains("bead' transform='translate(50.0 60.0)'")
-  expect panels[8].contains("bead' transform='translate(70.0 60.0)'")
+  // This eel lies along row 1. Its tail is in column 0, and a beat later in column 1.
+  panels = checked_panels(3, notation.replay(puzzle.from_seed(3), "ld..rrrr"))
+  expect has_bead_at(panels[7], 0.25, 1.0)
+  expect has_bead_at(panels[8], 0.75, 1.0) and has_bead_at(panels[8], 1.25, 1.0)
 }
 
 // The smallest upright box around some chalk.
@@ -123,13 +112,11 @@ fn Bounds.is_before(self, other: Bounds) -> Bool {
   @bottom < other.top or (@right < other.left and @top < other.bottom)
 }
 
-fn is_chalked(element: Element) -> Bool { element.get("filter") == "url(#chalk)" }
-
 test "the heading and the panels are in reading order, apart, and all on the slate" {
   // The layout changes at 2, 5 and 10 panels.
   beats = each(0..18)
   game = notation.replay(puzzle.from_seed(1), ("dr" + ".".repeat(16))[..beats])
-  expect_laid_out(svg.parse(file_of(Int.min_value(), game)), beats + 1)
+  expect_laid_out(page_of(Int.min_value(), game), beats + 1)
 }
 
 fn expect_laid_out(page: Element, panel_count: Int) {
@@ -153,7 +140,7 @@ fn expect_laid_out(page: Element, panel_count: Int) {
 test "the player's eel and walls are in white chalk, and the solver's in yellow" {
   var game = notation.replay(puzzle.from_seed(3), "ld")
   expect endgame.finish(edit game)
-  for beat, drawing in panels_in(svg.parse(file_of(3, game))) {
+  for beat, drawing in panels_in(page_of(3, game)) {
     swimmer = drawing.only(each => each.get("class") == "eel")
     for figure in [swimmer, looks.walls_in(drawing).children[0]] {
       expect figure.get("stroke") == "currentColor"
@@ -164,8 +151,7 @@ test "the player's eel and walls are in white chalk, and the solver's in yellow"
 
 test "the heading names the cave, and says how the game stands" {
   game = notation.replay(puzzle.from_seed(-1), "..")
-  lines = svg.parse(file_of(-1, game)).select(is_chalked)[0].children
-  expect lines[1].get("aria-label") == "cave -1" and lines[2].get("aria-label") == verdict_of(game)
+  expect heading_in(page_of(-1, game)) == Heading { cave: "cave -1", verdict: verdict_of(game) }
 }
 
 test "a heading that says how soon a win can come is true of where it counts from" (
@@ -174,30 +160,20 @@ test "a heading that says how soon a win can come is true of where it counts fro
 ) {
   set_time_limit(120s)
   game = stray(seed, luck)
-  page = svg.parse(file_of(seed, game))
+  page = page_of(seed, game)
   expect_laid_out(page, game.beats.size + 1)
 
   // Unless it says otherwise, a player counts from the last panel.
-  verdict = page.select(is_chalked)[0].children[2].get("aria-label")
+  verdict = heading_in(page).verdict
   (_, some(beats)) = verdict.cut_text("can be won in ") else return
   from = if verdict.contains("From its start") { game.puzzle.start } else { game.latest() }
   expect solver.shortest_ending(game.puzzle.cave, from)?.size == beats.trim_suffix(".").to_int()
 }
 
-fn page_of(seed: Int, hint: Hint) -> Element {
-  var file = List<u8>()
-  draw_hint(seed, hint, piece => file.extend(piece))
-  svg.parse(file.utf8() else panic("not UTF-8"))
-}
-
-fn caption_of(drawing: Element) -> Element {
-  drawing.select(each => each.get("aria-label") != "")[0]
-}
-
 test "a turtle in the top left corner snores below the caption" {
   var game = notation.replay(puzzle.from_seed(2), "")
   expect endgame.finish(edit game)
-  last = panels_in(svg.parse(file_of(2, game)))[17]
+  last = panels_in(page_of(2, game))[17]
   snore = looks.snore_in(last) else panic("no snore")
 
   // These are the middles of lines that are 2 wide, so this leaves a line's width between them.
@@ -219,7 +195,7 @@ fn expect_hint_drawn(seed: Int, played: Story, show: Size) {
   advice = Hint(played, show)
   (level, kept, lines) = (played.puzzle, advice.kept, advice.lines())
   onward = follow_play_line(level, lines) else Story(level)
-  page = page_of(seed, advice)
+  page = hint_page_of(seed, advice)
   expect_laid_out(page, 1 + played.beats.size + min(show, advice.to_go))
 
   for at, drawing in panels_in(page) {
@@ -278,8 +254,8 @@ test "the heading of a hint's slate says how the game stands" {
     (21, ".", "Lost on beat 1. Start again. On course. Beats to go: 18."),
     (5, "rdl.uu.........", "The turtle is asleep after 15 beats. It can be done in 14."),
   )
-  page = page_of(seed, Hint(notation.replay(puzzle.from_seed(seed), moves), 99))
-  expect page.select(is_chalked)[0].children[2].get("aria-label") == verdict
+  page = hint_page_of(seed, Hint(notation.replay(puzzle.from_seed(seed), moves), 99))
+  expect heading_in(page).verdict == verdict
 }
 
 test "the heading of a long game fits on the slate" {
@@ -287,7 +263,6 @@ test "the heading of a long game fits on the slate" {
     "Lost on beat 100000. Go back to beat 100000. Off course since beat 20. Beats to go: 40. Beats wasted: 100000.",
     verdict_of(notation.replay(puzzle.from_seed(1), "dr{".".repeat(998)}")),
   )
-  var file = List<u8>()
-  draw(1, notation.replay(puzzle.from_seed(1), ""), verdict, piece => file.extend(piece))
-  expect_laid_out(svg.parse(file.utf8() else panic("not UTF-8")), 1)
+  unplayed = Story(puzzle.from_seed(1))
+  expect_laid_out(page_from(add => draw(1, unplayed, verdict, add)), 1)
 }

@@ -95,6 +95,11 @@ pub fn Element.get(self, name: Str) -> Str {
   if @attributes.get(name) is some(value) { value } else { "" }
 }
 
+// Whether any of its attributes has this text in it.
+pub fn Element.mentions(self, text: Str) -> Bool {
+  @attributes.any((_, value) => value.contains(text))
+}
+
 // As in SVG, a number that's left out is 0.
 pub fn Element.number(self, name: Str) -> F64 { numbers_in(@get(name)).first() else 0.0 }
 
