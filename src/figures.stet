@@ -162,8 +162,27 @@ pub const echo_reach = 10.5
 pub const bead_reach = 8.0
 pub const numeral_reach = 7.5
 
-// The ends of an echo's two ripples, by how far ahead of its middle they are and how far aside.
-pub const ripple_tips: List<(F64, F64)> = [(12.0, -6.0), (12.0, 6.0), (17.0, -3.5), (17.0, 3.5)]
+// A curve in front of an echo. Its tips are so far ahead of the echo's middle and so far to each
+// side, and it bends toward a point that's further ahead.
+data Ripple { ahead: F64, aside: F64, bend: F64 }
+
+const ripples = [
+  Ripple { ahead: 12.0, aside: 6.0, bend: 16.0 },
+  Ripple { ahead: 17.0, aside: 3.5, bend: 19.5 },
+]
+
+// The ends of the ripples, by how far ahead of an echo's middle they are and how far aside.
+pub const ripple_tips: List<(F64, F64)> =
+  ripples.flat_map(ripple => [(ripple.ahead, -ripple.aside), (ripple.ahead, ripple.aside)])
+
+const ripples_path: Text = path_of_ripples()
+
+// One number has three decimals. They change nothing that's drawn, but keep each slate's bytes.
+fn path_of_ripples() -> Text {
+  [near, far] = ripples
+  "M{near.ahead} -{near.aside}Q{near.bend} 0 {near.ahead} {near.aside}"
+    + "M{far.ahead} -{far.aside.to_fixed(3)}Q{far.bend} 0 {far.ahead} {far.aside}"
+}
 
 fn numeral(edit rng: Rng, note: Note, size: F64) -> Html {
   lettering.write(edit rng, "{note + 1}", -4.25 * size, 7.5 * size, size)
@@ -180,18 +199,26 @@ pub fn echo(edit rng: Rng, note: Note, at: Point, direction: Direction) -> Html 
 
   label = numeral(edit rng, note, 0.75)
   """
-    <g class='echo' transform='translate({at})' stroke='{note_color(note)}'><circle r='{echo_reach - 1.0}' fill='{chalk.slate}'/><path d='M12 -6Q16 0 12 6M17 -3.500Q19.5 0 17 3.5' transform='rotate({turn})'/>{label}</g>
+    <g class='echo' transform='translate({at})' stroke='{note_color(note)}'><circle r='{echo_reach - 1.0}' fill='{chalk.slate}'/><path d='{ripples_path}' transform='rotate({turn})'/>{label}</g>
     """
 }
 
-// A bead moves half a square down the eel on each beat. Any that have to queue wait in its cheeks.
+// How many half squares a bead has crept down the eel, at one a beat. It's negative for a bead that
+// has to queue.
+fn half_squares_crept(countdown: Int) -> Int { rules.passage_beats - countdown }
+
+// Any beads that have to queue are in the eel's cheeks.
 pub fn bead_middle(swimmer: Eel, countdown: Int) -> Point {
-  crept = rules.passage_beats - countdown
+  crept = half_squares_crept(countdown)
   if crept < 0 {
     return flank(swimmer, 0.0, if crept == -1 { 12.0 } else { -12.0 })
   }
 
   spine(swimmer, -0.25 + 0.5 * F64(crept))
+}
+
+pub fn bead_square(swimmer: Eel, countdown: Int) -> Square {
+  swimmer.body[max(half_squares_crept(countdown), 0) / 2]
 }
 
 pub fn bead(edit rng: Rng, note: Note, at: Point) -> Html {
@@ -201,8 +228,23 @@ pub fn bead(edit rng: Rng, note: Note, at: Point) -> Html {
     """
 }
 
+// The stave is above the cave, to the right of the caption. This is the start of its top line.
+const stave_corner = Point { x: 154.0, y: -36.0 }
+
+pub const stave: Html = stave_lines()
+
+fn stave_lines() -> Html {
+  var lines = ""
+  for line in 0..3 {
+    lines.add("M{stave_corner.x} {stave_corner.y + 7.0 * F64(line)}h84")
+  }
+
+  "<path d='{lines}' stroke-width='1' opacity='.45'/>"
+}
+
+// The tune falls from left to right.
 pub fn stave_spot(note: Note) -> Point {
-  Point { x: 169.0 + 25.0 * F64(note), y: -32.0 + 5.0 * F64(note) }
+  Point { x: stave_corner.x + 15.0 + 25.0 * F64(note), y: stave_corner.y + 4.0 + 5.0 * F64(note) }
 }
 
 // A written note, for one that has reached the turtle. It's crossed out if it came out of turn.

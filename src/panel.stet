@@ -31,7 +31,7 @@ pub fn draw(
   var parts: List<Html> = [
     "<use href='#walls'/>",
     lettering.write(edit rng, caption, 0.0, -22.0, 1.0),
-    "<path d='M154 -36h84M154 -29h84M154 -22h84' stroke-width='1' opacity='.45'/>",
+    figures.stave,
     figures.turtle(room.turtle, game.mood()),
     figures.eel_figure(game.eel),
   ]

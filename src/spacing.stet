@@ -35,7 +35,7 @@ pub fn middles(swimmer: Eel, notes: Notes) -> [Point; rules.tune_size] {
 fn square_of(swimmer: Eel, place: Place) -> Square? {
   match place {
     :echo(square, _) => square
-    :bead(countdown) => swimmer.body[max(rules.passage_beats - Int(countdown), 0) / 2]
+    :bead(countdown) => figures.bead_square(swimmer, countdown)
     :heard | :jarring => none
   }
 }
