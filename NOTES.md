@@ -18,13 +18,11 @@
 ## Other rules that a player would notice
 - A cave may be won just by lying still, though it's rare. Cave 64749 is.
 - A note that's hummed at a wall bounces at once, and stays on the tail's square for that beat.
-- The mouth may glide into the square that the tail is leaving.
-- Moves may be in capitals, and spaces between them are ignored. They're given back in small letters, and the solver's moves never use `w`.
+- My moves are given back in small letters and without spaces. My periods stay periods, and the solver's moves never use `w`.
 - Any move after the game has ended is refused for that reason, even a `w`.
 - The move number in a refusal counts the letters that I typed, spaces aside. Every other number is in beats, even `--show`'s.
-- A command that's refused, or that finds no ending, writes no slate, hint or ending. Nor is a hint printed if its slate can't be written. The reason goes to standard error.
+- A command that's refused, or that finds no ending, writes no slate, hint or ending. Nor is a hint printed if its slate can't be written.
 - A move that isn't allowed is reported before a game that's too long to draw.
-- Of a game that can't be won any more, `play` says so.
 - A note is in line with the turtle if it bounces along the turtle's row, with no rock between them. A note that isn't may still cross that row.
 - If a swallow and a hum come on one beat, a hint names the swallow, and of two swallows, the lower note's. A hum's way is the way that the tail points on that beat, even at a wall.
 - `--show` takes a whole number of any size, from 1 up. Like a seed, it may have a plus sign.
