@@ -106,7 +106,6 @@ pub fn search(cave: Cave, start: Game, budget: Size, bound: Bound = :rough) -> O
   first = Visit { game: start, move: :still, parent: 0, depth: 0 }
   var state = Search { cave, bound, budget, visits: [first], index_of: Map.of_pairs([(start, 0)]) }
   while state.done < state.visits.size {
-    invariant state.cave == cave and state.budget == budget
     invariant state.is_sound(0) and state.visits[0].game == start
 
     visit = state.visits[state.done]

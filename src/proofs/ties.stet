@@ -88,6 +88,8 @@ proof fn no_earlier_ending(state: Search, from: Int, moves: [Move]) {
     if state.index_of.get(next) is some(at) {
       // The search reached `next` no sooner than these moves do, or there'd be a shorter ending.
       no_shortcut(state, at, rest)
+
+      // Nor did it reach it later, since it followed this move.
       prove visits[at].depth == visits[from].depth + 1
 
       // So its route there, and then the rest, is an ending as long as this one and no later.
